@@ -1,0 +1,21 @@
+// The callers and requests that the scenario tests share.
+import server/scenarios { Reply, TestClient, as_user }
+
+pub const token_settings: List<Text> = [
+  "APPLICATION_TOKENS=web:web-token-0123456789,phone:phone-token-0123456789",
+]
+
+pub fn client(name: Str) -> TestClient {
+  as_user(name).with_header("authorization", "Bearer {name}-token-0123456789")
+}
+
+// An event that happened this many seconds into 2027. `person` is "visitor v1" or "account ann".
+pub fn event_json(id: Str, name: Str, person: Str, second: Int, properties: Str = `{}`) -> Text {
+  (kind, who) = person.cut(' ')
+  time = Moment.from_seconds(1_798_761_600 + second)
+  "\{\"id\":\"{id}\",\"name\":\"{name}\",\"time\":\"{time}\",\"{kind}\":\"{who else ""}\",\"properties\":{properties}}"
+}
+
+pub fn post_events(events: [Text], sender: Str = "web") -> Reply {
+  client(sender).post("/events", `{"events":[` + events.join(",") + "]}")
+}

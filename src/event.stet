@@ -1,0 +1,30 @@
+// What applications report: who did something, and what's known about it.
+import json { Json }
+
+// An event's or a property's name, or an ID that an application chose. It's compared byte for byte.
+pub type Name = Text where 1 <= it.size <= 256, "must have 1 to 256 bytes"
+
+// A visitor and an account are different people even if their IDs are the same text.
+pub type Person = visitor(Name) | account(Name)
+pub Person is Json
+
+// A number is kept as it was written, so a long one is never rounded to its neighbor.
+pub type Number = json.Number where it.compare(it) is not none, "has too long an exponent"
+
+pub fn compare(a: Number, b: Number) -> Int {
+  a.compare(b) else panic("the type rules out an exponent that's too long to compare")
+}
+
+pub type Value = text(Text) | number(Number) | bool(Bool)
+pub Value is Json { tag = :untagged }
+
+// Unlike `==`, this knows that 1 is 1.0. Neither is "1".
+pub fn Value.equals(self, other: Value) -> Bool {
+  if self is :number(a) and other is :number(b) { compare(a, b) == 0 } else { self == other }
+}
+
+pub type Properties = Map<Name, Value>
+
+pub fn same_properties(a: Properties, b: Properties) -> Bool {
+  a.size == b.size and a.all((name, value) => b.get(name) is some(other) and value.equals(other))
+}

@@ -1,0 +1,37 @@
+// The stored data, and the rules that every change to it follows.
+import server/saved_state { Tx }
+import server/store
+import ./event { Name, Person, Properties }
+
+// An event's name, its time, and how many events arrived before it. The last part orders events
+// that have the same time. A report reads one range of these keys for each name in its funnel.
+pub type EventKey = (Text, Moment, Int)
+
+// `sender` is the application that posted the event, and `id` is what that application calls it.
+pub data Event { sender: Text, id: Name, person: Person, properties: Properties }
+
+pub data EventIndexes { sent_as: store.Index<(Text, Text)> }
+
+EventIndexes is store.Indexes<EventKey, Event> {
+  // A second copy of an event could satisfy a second step, so the store refuses one.
+  fn add_keys(edit self, _key: EventKey, row: Event) { @sent_as.add_unique((row.sender, row.id)) }
+}
+
+pub type State {
+  pub events: store.Table<EventKey, Event, store.OnDisk, EventIndexes> = store.Table(),
+  pub events_received: Int = 0,
+}
+
+pub State is store.Tables
+
+pub const database = saved_state.Database<State>.new()
+
+pub State is saved_state.Stored {
+  fn rules(before: State, after: State, edit tx: Tx) {
+    // A new table won't compile until it's listed here.
+    State { events, events_received: _ } = after
+
+    events_are_final = events.all_old_rows(before.events, _ => false)
+    tx.guard_rule("an event is never changed or removed", events_are_final)
+  }
+}

@@ -1,0 +1,81 @@
+// The routes by which applications report what people do.
+import error
+import json { Json }
+import server/http { Request, Response }
+import server/verbs { Verbs }
+import ./access { Application }
+import ./event { Name, Person, Properties, Value, same_properties }
+import ./state { database, Event, State }
+
+pub fn add_routes(edit router: http.Router<Text>) {
+  router.with(http.Options { max_body: 1 << 20 }, group => group.write("POST /events", add_events))
+}
+
+data PostedEvent {
+  id: Name,
+  name: Name,
+  time: Moment,
+  visitor: Name? = none,
+  account: Name? = none,
+  properties: Map<Name, Value?> = Map(),
+}
+
+type PostedEvents = List<PostedEvent> where it.size <= 1_000, "must have at most 1,000 events"
+
+data Batch is Json { events: PostedEvents }
+data Receipt is Json { added: Int = 0, repeated: Int = 0 }
+
+fn PostedEvent.person(self) -> Person {
+  match (@visitor, @account) {
+    (some(visitor), none) => :visitor(visitor)
+    (none, some(account)) => :account(account)
+    else => fail error.bad_request("needs either a visitor or an account, and not both")
+  }
+}
+
+// A property that's null is the same as one that wasn't sent.
+fn PostedEvent.known_properties(self) -> Properties {
+  var known = Map<Name, Value>()
+  for name, value in @properties {
+    if value is some(given) { known[name] = given }
+  }
+
+  known
+}
+
+// Returns false if the sender has already posted this event.
+fn record(edit state: State, sender: Str, posted: PostedEvent) -> Bool {
+  row = Event {
+    sender,
+    id: posted.id,
+    person: posted.person(),
+    properties: posted.known_properties(),
+  }
+
+  if state.events.find(it => it.sent_as, (sender, posted.id)) is some(((name, time, _), saved)) {
+    is_repeat = (name, time, saved.person) == (posted.name, posted.time, row.person)
+      and same_properties(saved.properties, row.properties)
+    if is_repeat { return false }
+    fail error.conflict("has the id of a different event", code: "id_reused")
+  }
+
+  state.events.insert((posted.name, posted.time, state.events_received), row)
+  state.events_received += 1
+  true
+}
+
+// The batch is one change, so if any event is refused, none is saved.
+fn add_events(application: Application, request: Request, batch: Batch) -> Response {
+  database.write(request, application.caller, (state, tx) => {
+    var receipt = Receipt {}
+    for index, posted in batch.events {
+      is_new = record(edit state, tx.user_id, posted) catch e {
+        fail error.with_field(e, "events[{index}]")
+      }
+
+      if is_new { receipt.added += 1 } else { receipt.repeated += 1 }
+    }
+
+    http.json_of(200, receipt)
+  })
+}

@@ -1,0 +1,95 @@
+import tasks
+import server/scenarios { anonymous, power_loss, start }
+import ./clients { client, event_json, post_events, token_settings }
+import ./main
+
+with scenarios
+
+fn with_server(scene: fn()) { scenarios.run(main.main, settings: token_settings, scene) }
+
+fn visit(id: Str) -> Text { event_json(id, "visit", "visitor v1", 0) }
+
+test "an event that's sent again is saved once, even after a power loss" {
+  with_server(() => {
+    expect post_events([visit("1"), visit("2"), visit("1")]).body == `{"added":2,"repeated":1}`
+    power_loss()
+    start([])
+    expect post_events([visit("2"), visit("3")]).body == `{"added":1,"repeated":1}`
+  })
+}
+
+test "a repeat may reorder its properties, and a null is no property" {
+  with_server(() => {
+    first = event_json("1", "visit", "visitor v1", 0, `{"a":1,"b":"x","c":true,"d":null}`)
+    again = event_json("1", "visit", "visitor v1", 0, `{"c":true,"b":"x","a":1.0}`)
+    expect post_events([first, again]).body == `{"added":1,"repeated":1}`
+  })
+}
+
+test "each application has its own event ids" {
+  with_server(() => {
+    for sender in ["web", "phone"] {
+      expect post_events([visit("1")], sender).int_at("added") == 1
+    }
+  })
+}
+
+test "a different event under a used id is refused, with the rest of its batch" {
+  with_server(() => {
+    _ = post_events([visit("1")])
+    for other in [
+      event_json("1", "leave", "visitor v1", 0),
+      event_json("1", "visit", "account v1", 0),
+      event_json("1", "visit", "visitor v1", 1),
+      event_json("1", "visit", "visitor v1", 0, `{"a":1}`),
+    ] {
+      reply = post_events([visit("2"), other])
+      expect reply.status() == 409 and reply.text_at("field") == "events[1]"
+    }
+
+    expect post_events([visit("2")]).int_at("added") == 1
+  })
+}
+
+test "a malformed event is refused, with the rest of its batch" {
+  with_server(() => {
+    for bad in [
+      `{"id":"2","name":"visit","time":"2027-01-01T00:00:00Z"}`,
+      `{"id":"2","name":"visit","time":"2027-01-01T00:00:00Z","visitor":"v","account":"a"}`,
+      `{"id":"2","name":"visit","time":"yesterday","visitor":"v"}`,
+      event_json("", "visit", "visitor v1", 0),
+      event_json("2", "x".repeat(257), "visitor v1", 0),
+      event_json("2", "visit", "visitor v1", 0, `{"nested":{}}`),
+      event_json("2", "visit", "visitor v1", 0, `{"huge":1e9999999999999999}`),
+    ] {
+      reply = post_events([visit("1"), bad])
+      expect reply.status() == 400 and reply.text_at("field").starts_with("events[1]")
+    }
+
+    expect post_events(List.filled_by(1_001, n => visit("{n}"))).status() == 400
+    expect post_events(List.filled_by(1_000, n => visit("{n}"))).int_at("added") == 1_000
+  })
+}
+
+test "posting events takes a known token" {
+  with_server(() => {
+    expect anonymous().post("/events", `{"events":[]}`).status() == 401
+    expect client("stranger").post("/events", `{"events":[]}`).status() == 401
+  })
+}
+
+test "of two requests that post one event at once, just one adds it" {
+  with_server(() => {
+    replies = simulate(only: [], () => tasks.map_index(2, _ => post_events([visit("1")])))
+    expect replies.sum(reply => reply.int_at("added")) == 1
+  })
+}
+
+test "whatever fails, a batch is saved whole or not at all, and is kept once acknowledged" {
+  with_server(() => {
+    batch = [visit("1"), visit("2")]
+    first = simulate(() => post_events(batch))
+    repeated = post_events(batch).int_at("repeated")
+    expect repeated == 2 or (repeated == 0 and first.end is not :status(200))
+  })
+}
