@@ -1,4 +1,5 @@
 // The callers and requests that the scenario tests share.
+import json
 import server/scenarios { Reply, TestClient, as_user }
 
 pub const token_settings: List<Text> = [
@@ -18,4 +19,9 @@ pub fn event_json(id: Str, name: Str, person: Str, second: Int, properties: Str 
 
 pub fn post_events(events: [Text], sender: Str = "web") -> Reply {
   client(sender).post("/events", `{"events":[` + events.join(",") + "]}")
+}
+
+pub fn post_link(visitor: Str, account: Str) -> Reply {
+  client("web")
+    .post("/links", json.object().put("visitor", visitor).put("account", account).finish())
 }

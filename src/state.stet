@@ -20,6 +20,8 @@ EventIndexes is store.Indexes<EventKey, Event> {
 pub type State {
   pub events: store.Table<EventKey, Event, store.OnDisk, EventIndexes> = store.Table(),
   pub events_received: Int = 0,
+  // each claimed visitor's account
+  pub links: store.Table<Text, Name, store.OnDisk> = store.Table(),
 }
 
 pub State is store.Tables
@@ -29,9 +31,12 @@ pub const database = saved_state.Database<State>.new()
 pub State is saved_state.Stored {
   fn rules(before: State, after: State, edit tx: Tx) {
     // A new table won't compile until it's listed here.
-    State { events, events_received: _ } = after
+    State { events, events_received: _, links } = after
 
     events_are_final = events.all_old_rows(before.events, _ => false)
     tx.guard_rule("an event is never changed or removed", events_are_final)
+
+    links_are_final = links.all_old_rows(before.links, _ => false)
+    tx.guard_rule("a link is never changed or removed", links_are_final)
   }
 }

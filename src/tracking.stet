@@ -9,6 +9,7 @@ import ./state { database, Event, State }
 
 pub fn add_routes(edit router: http.Router<Text>) {
   router.with(http.Options { max_body: 1 << 20 }, group => group.write("POST /events", add_events))
+  router.write("POST /links", add_link)
 }
 
 data PostedEvent {
@@ -77,5 +78,21 @@ fn add_events(application: Application, request: Request, batch: Batch) -> Respo
     }
 
     http.json_of(200, receipt)
+  })
+}
+
+data Link is Json { visitor: Name, account: Name }
+
+// The visitor's events stay as they were posted. A report joins them to the account as it reads
+// them, so it doesn't matter whether they arrive before the link or after it.
+fn add_link(application: Application, request: Request, link: Link) -> Response {
+  database.write(request, application.caller, (state, _) => {
+    if state.links.get(link.visitor) is some(account) {
+      if account == link.account { return http.json_of(200, link) }
+      fail error.conflict("another account has claimed this visitor", code: "visitor_claimed")
+    }
+
+    state.links.insert(link.visitor, link.account)
+    http.json_of(201, link)
   })
 }

@@ -1,6 +1,6 @@
 import tasks
 import server/scenarios { anonymous, power_loss, start }
-import ./clients { client, event_json, post_events, token_settings }
+import ./clients { client, event_json, post_events, post_link, token_settings }
 import ./main
 
 with scenarios
@@ -91,5 +91,29 @@ test "whatever fails, a batch is saved whole or not at all, and is kept once ack
     first = simulate(() => post_events(batch))
     repeated = post_events(batch).int_at("repeated")
     expect repeated == 2 or (repeated == 0 and first.end is not :status(200))
+  })
+}
+
+test "an account may claim several visitors, and the first claim on each one stands" {
+  with_server(() => {
+    expect post_link("v1", "ann").status() == 201 and post_link("v2", "ann").status() == 201
+    power_loss()
+    start([])
+    expect post_link("v1", "bo").text_at("error") == "visitor_claimed"
+    expect post_link("v1", "ann").status() == 200
+  })
+}
+
+test "of two accounts that claim one visitor at once, just one gets it" {
+  with_server(() => {
+    statuses = simulate(only: [], () => tasks.map_index(2, n => post_link("v1", "a{n}").status()))
+    expect statuses.sorted() == [201, 409]
+  })
+}
+
+test "whatever fails, an acknowledged link is kept" {
+  with_server(() => {
+    first = simulate(() => post_link("v1", "ann"))
+    if first.end is :status(201) { expect post_link("v1", "bo").status() == 409 }
   })
 }
