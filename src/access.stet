@@ -1,18 +1,40 @@
 // Who may do what. The operator lists the tokens of each role in a setting, and a handler names the
 // role that it needs as its first parameter.
+import error
+import settings
 import server/auth
 import server/config
 import server/http { SignedIn }
 import server/verbs
 
-pub type Tokens { applications: config.Tokens }
+// These aren't ranks. An application's token sits on many machines, so it can read nothing, and an
+// analyst can't make up the events that they report on.
+pub type Role = application | analyst
+
+pub type Tokens { lists: List<(Role, config.Tokens)> }
 
 pub fn Tokens.from_settings() -> Tokens {
-  Tokens { applications: config.tokens_from_env("APPLICATION_TOKENS") }
+  applications = config.tokens_from_env("APPLICATION_TOKENS")
+  analysts = config.tokens_from_env("ANALYST_TOKENS")
+  if analysts.overlaps(applications) {
+    fail settings.invalid("ANALYST_TOKENS", "has a token that another role has too")
+  }
+
+  Tokens { lists: [(:application, applications), (:analyst, analysts)] }
 }
 
+// A caller's id starts with their role, so one name in two lists is two callers.
 pub fn Tokens.sign_in(self, request: http.SignInRequest) -> auth.SignIn<Text> {
-  auth.by_token(request.bearer(), @applications)
+  for (role, tokens) in @lists {
+    found = auth.verify_token(request.bearer(), tokens) else continue
+    return auth.by_proof_lookup(found, proved => :found("{role.name}:{proved.id}", Int(role)))
+  }
+
+  :unknown
+}
+
+fn require_role(caller: SignedIn<Text>, allowed: [Role]) {
+  if not allowed.any(role => Int(role) == caller.role) { fail error.forbidden() }
 }
 
 // A caller who may report what people do.
@@ -21,6 +43,18 @@ pub check Application { pub caller: SignedIn<Text> }
 pub Application is verbs.Caller<Text> {
   checks = ["application"]
   fn admit(take by: SignedIn<Text>, _given: (), edit _tx: verbs.NoDatabase) -> Application {
+    require_role(by, [:application])
     Application { caller: by }
+  }
+}
+
+// A caller who may define funnels, and see all of their results.
+pub check Analyst { pub caller: SignedIn<Text> }
+
+pub Analyst is verbs.Caller<Text> {
+  checks = ["analyst"]
+  fn admit(take by: SignedIn<Text>, _given: (), edit _tx: verbs.NoDatabase) -> Analyst {
+    require_role(by, [:analyst])
+    Analyst { caller: by }
   }
 }

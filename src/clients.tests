@@ -4,10 +4,18 @@ import server/scenarios { Reply, TestClient, as_user }
 
 pub const token_settings: List<Text> = [
   "APPLICATION_TOKENS=web:web-token-0123456789,phone:phone-token-0123456789",
+  "ANALYST_TOKENS=ana:ana-token-0123456789",
 ]
 
 pub fn client(name: Str) -> TestClient {
   as_user(name).with_header("authorization", "Bearer {name}-token-0123456789")
+}
+
+pub fn analyst() -> TestClient { client("ana") }
+
+// Returns the new funnel's path.
+pub fn add_funnel(definition: Str) -> Text {
+  "/funnels/{analyst().post("/funnels", definition).text_at("id")}"
 }
 
 // An event that happened this many seconds into 2027. `person` is "visitor v1" or "account ann".

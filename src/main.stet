@@ -8,11 +8,13 @@ import server/http
 import server/saved_state
 import server/saved_state_disk
 import ./access
+import ./definitions
 import ./state { database }
 import ./tracking
 
 fn add_routes(edit router: http.Router<Text>) {
   tracking.add_routes(edit router)
+  definitions.add_routes(edit router)
   router.health("/healthz", () => true)
 }
 
@@ -21,7 +23,7 @@ fn main() {
   host = settings.host("HOST") else "127.0.0.1"
   port = settings.port("PORT") else 8080
   tokens = access.Tokens.from_settings()
-  http_config = http.Config { max_body: 65_536 }
+  http_config = http.Config { max_body: 65_536, logged_params: ["id"] }
 
   // Check the settings first, since opening the data may upgrade it, and that can't be undone.
   http_config.validate(host)

@@ -2,6 +2,7 @@
 import server/saved_state { Tx }
 import server/store
 import ./event { Name, Person, Properties }
+import ./funnel { Funnel }
 
 // An event's name, its time, and how many events arrived before it. The last part orders events
 // that have the same time. A report reads one range of these keys for each name in its funnel.
@@ -20,6 +21,7 @@ EventIndexes is store.Indexes<EventKey, Event> {
 pub type State {
   pub events: store.Table<EventKey, Event, store.OnDisk, EventIndexes> = store.Table(),
   pub events_received: Int = 0,
+  pub funnels: store.Table<Text, Funnel> = store.Table(),  // by id
   // each claimed visitor's account
   pub links: store.Table<Text, Name, store.OnDisk> = store.Table(),
 }
@@ -31,7 +33,7 @@ pub const database = saved_state.Database<State>.new()
 pub State is saved_state.Stored {
   fn rules(before: State, after: State, edit tx: Tx) {
     // A new table won't compile until it's listed here.
-    State { events, events_received: _, links } = after
+    State { events, events_received: _, funnels: _, links } = after
 
     events_are_final = events.all_old_rows(before.events, _ => false)
     tx.guard_rule("an event is never changed or removed", events_are_final)

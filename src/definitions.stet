@@ -1,0 +1,60 @@
+// The routes by which analysts define funnels. All analysts share them.
+import error
+import json { Json }
+import server/http { Request, Response }
+import server/verbs { Verbs }
+import ./access { Analyst }
+import ./funnel { Funnel }
+import ./state { database }
+
+pub fn add_routes(edit router: http.Router<Text>) {
+  router.read("GET /funnels", list)
+  router.read("GET /funnels/:id", show)
+
+  // allow(mass-assignment): an analyst sets every field of a funnel
+  router.write("POST /funnels", add)
+
+  // allow(mass-assignment): an analyst sets every field of a funnel
+  router.write("PUT /funnels/:id", redefine)
+  router.write("DELETE /funnels/:id", remove)
+}
+
+data Wanted is http.Query { cursor: Text = "" }
+data Listed { id: Text, name: Text }
+data Listing { funnels: List<Listed>, next: Text? }
+Listing is Json { writes_null = true }
+
+fn list(_: Analyst, request: Request, wanted: Wanted) -> Listing {
+  database.read(request, state => {
+    page = state.funnels.all().page(wanted.cursor, 100, (id, row) => Listed { id, name: row.name })
+    Listing { funnels: page.items, next: page.next }
+  })
+}
+
+fn show(_: Analyst, request: Request, id: Str) -> Funnel {
+  error.found(database.read(request, state => state.funnels.get(id)))
+}
+
+fn add(analyst: Analyst, request: Request, definition: Funnel) -> Response {
+  database.write(request, analyst.caller, (state, tx) => {
+    id = tx.new_id()
+    state.funnels.insert(id, definition)
+    http.json(201, json.object().put("id", id).finish())
+  })
+}
+
+fn redefine(analyst: Analyst, request: Request, id: Str, definition: Funnel) -> Response {
+  database.write(request, analyst.caller, (state, _) => {
+    if not state.funnels.has(id) { fail error.not_found() }
+    state.funnels.put(id, definition)
+    http.empty(204)
+  })
+}
+
+fn remove(analyst: Analyst, request: Request, id: Str) -> Response {
+  database.write(request, analyst.caller, (state, _) => {
+    if not state.funnels.has(id) { fail error.not_found() }
+    state.funnels.remove(id)
+    http.empty(204)
+  })
+}

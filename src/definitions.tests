@@ -1,0 +1,53 @@
+import server/scenarios { power_loss, start }
+import ./clients { add_funnel, analyst, client, post_events, post_link, token_settings }
+import ./main
+
+with scenarios
+
+fn with_server(scene: fn()) { scenarios.run(main.main, settings: token_settings, scene) }
+
+const visits = `{"name":"Visits","steps":[{"event":"visit","filters":[{"op":"one_of","property":"n","values":[1.50,"a",true]}]}],"time_limit_seconds":60,"disqualifiers":[{"event":"bot"}]}`
+
+test "a funnel is saved as it was defined, and can be replaced and removed" {
+  with_server(() => {
+    path = add_funnel(visits)
+    power_loss()
+    start([])
+    expect analyst().get(path).body == visits.replace(`"bot"`, `"bot","filters":[]`)
+    expect analyst().put(path, visits.replace("Visits", "Arrivals")).status() == 204
+    expect analyst().get("/funnels").text_at("funnels.0.name") == "Arrivals"
+    expect analyst().delete(path).status() == 204
+    for method in ["GET", "DELETE"] { expect analyst().call(method, path, "").status() == 404 }
+
+    expect analyst().put(path, visits).status() == 404
+  })
+}
+
+test "a malformed funnel is refused" {
+  with_server(() => {
+    step = `{"event":"a"}`
+    for bad in [
+      `{"name":"None","steps":[],"time_limit_seconds":60}`,
+      visits.replace(`"steps":[`, `"steps":[` + "{step},".repeat(20)),
+      visits.replace(":60", ":0"),
+      visits.replace("one_of", "like"),
+      visits.replace("one_of", "at_least").replace(`"values":[1.50,"a",true]`, `"value":"1"`),
+      visits.replace("filters", "filter"),
+      visits.replace(`"values"`, `"value":1,"values"`),
+      visits.replace("disqualifiers", "disqualifier"),
+    ] {
+      expect analyst().post("/funnels", bad).status() == 400
+    }
+  })
+}
+
+test "funnels are listed in pages" {
+  with_server(() => {
+    for _ in 0..101 { _ = add_funnel(visits) }
+
+    first = analyst().get("/funnels")
+    second = analyst().get("/funnels?cursor={first.text_at("next")}")
+    expect first.int_at("funnels.size") == 100 and second.int_at("funnels.size") == 1
+    expect second.json_at("next") == "null"
+  })
+}
