@@ -72,3 +72,12 @@ pub fn Funnel.hit(self, name: Str, time: Moment, arrival: Int, properties: Prope
   disqualifies = @disqualifiers.any(matcher => matcher.matches(name, properties))
   if disqualifies or fits.has(true) { Hit { time, arrival, fits, disqualifies } } else { none }
 }
+
+// Has each name once, so that a report doesn't read an event twice and let it satisfy two steps.
+pub fn Funnel.event_names(self) -> Set<Text> {
+  var names = Set<Text>()
+  for step in @steps { names.add(step.event) }
+  for disqualifier in @disqualifiers { names.add(disqualifier.event) }
+
+  names
+}

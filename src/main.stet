@@ -9,12 +9,14 @@ import server/saved_state
 import server/saved_state_disk
 import ./access
 import ./definitions
+import ./reports
 import ./state { database }
 import ./tracking
 
 fn add_routes(edit router: http.Router<Text>) {
   tracking.add_routes(edit router)
   definitions.add_routes(edit router)
+  reports.add_routes(edit router)
   router.health("/healthz", () => true)
 }
 

@@ -1,0 +1,43 @@
+// The routes that show a funnel's results. Each is worked out afresh from one state of the store.
+import error
+import json { Json }
+import time { Date }
+import server/http { Request }
+import server/verbs { Verbs }
+import ./access { Analyst }
+import ./funnel { Funnel }
+import ./progress { Progress }
+import ./state { database, State }
+import ./tally { StepTotal }
+
+pub fn add_routes(edit router: http.Router<Text>) {
+  // A report holds every matching event of its period in memory, and may read millions of them.
+  router.with(http.Options { memory: 2 << 30, time_limit: 2m }, group => {
+    group.read("GET /funnels/:id/totals", show_totals)
+  })
+}
+
+// The days on which an attempt may have started, in UTC.
+data Period is http.Query { from: Date? = none, through: Date? = none }
+
+// These are beyond the years 0 to 9999, which an event's time is in.
+const earliest = Moment.from_seconds(-500_000_000_000)
+const latest = Moment.from_seconds(500_000_000_000)
+
+// Fails with 404 if there's no such funnel.
+fn measure(state: State, id: Str, period: Period) -> (Funnel, Progress) {
+  definition = error.found(state.funnels.get(id))
+  opens = period.from?.start_of_day() else earliest
+  closes = period.through.map(day => day.start_of_day() + 24h) else latest
+  if opens >= closes { fail error.bad_request("`from` is after `through`") }
+  (definition, progress.in_funnel(state, definition, opens, closes))
+}
+
+data Totals is Json { name: Text, steps: List<StepTotal> }
+
+fn show_totals(_: Analyst, request: Request, id: Str, period: Period) -> Totals {
+  database.read(request, state => {
+    (definition, reached) = measure(state, id, period)
+    Totals { name: definition.name, steps: tally.totals(definition, reached) }
+  })
+}

@@ -1,0 +1,111 @@
+import server/scenarios
+import ./clients { add_funnel, analyst, event_json, post_events, post_link, token_settings }
+import ./main
+
+with scenarios
+
+fn with_server(scene: fn()) { scenarios.run(main.main, settings: token_settings, scene) }
+
+const signup = `{"name":"Signup","steps":[{"event":"visit"},{"event":"form","filters":[{"property":"ok","op":"equals","value":true}]},{"event":"done"}],"time_limit_seconds":600,"disqualifiers":[{"event":"bot"}]}`
+
+// Posts each of a person's events, given as its name and its second.
+fn act(person: Str, events: [(Str, Int)]) {
+  batch = events.map(((name, second)) => {
+    event_json("{person} {name} {second}", name, person, second, `{"ok":true}`)
+  })
+
+  expect post_events(batch).status() == 200
+}
+
+fn counts(path: Str, query: Str = "") -> List<Int> {
+  reply = analyst().get("{path}/totals{query}")
+  List.filled_by(reply.int_at("steps.size"), step => reply.int_at("steps.{step}.people"))
+}
+
+test "the totals say where people gave up" {
+  with_server(() => {
+    path = add_funnel(signup)
+    expect counts(path) == [0, 0, 0]
+    act("visitor twice", [
+      ("visit", 0),
+      ("form", 1),
+      ("done", 2),
+      ("visit", 3),
+      ("form", 4),
+      ("done", 5),
+    ])
+    act("visitor late", [("visit", 0), ("form", 1), ("done", 601)])
+    act("visitor robot", [("visit", 0), ("form", 1), ("bot", 2), ("done", 3)])
+    act("visitor skipped", [("form", 1), ("done", 2)])
+    act("visitor filtered", [("visit", 0), ("done", 2)])
+    _ = post_events([event_json("bad form", "form", "visitor filtered", 1, `{"ok":false}`)])
+    expect analyst().get("{path}/totals").body
+      == `{"name":"Signup","steps":[{"event":"visit","people":3,"dropped":0},{"event":"form","people":2,"dropped":1},{"event":"done","people":1,"dropped":1}]}`
+  })
+}
+
+test "a link joins a visitor's earlier and later events to the account" {
+  with_server(() => {
+    path = add_funnel(signup)
+    act("visitor laptop", [("visit", 0)])
+    act("visitor phone", [("visit", 1)])
+    act("account ann", [("done", 9)])
+    expect counts(path) == [2, 0, 0]
+    _ = post_link("laptop", "ann")
+    _ = post_link("phone", "ann")
+    expect counts(path) == [1, 0, 0]
+    act("visitor phone", [("form", 5)])
+    expect counts(path) == [1, 1, 1]
+  })
+}
+
+test "a visitor isn't the account that has the same id" {
+  with_server(() => {
+    path = add_funnel(signup)
+    act("visitor 7", [("visit", 0)])
+    act("account 7", [("visit", 0), ("form", 1)])
+    expect counts(path) == [2, 1, 0]
+    _ = post_link("7", "8")
+    expect counts(path) == [2, 1, 0]
+  })
+}
+
+test "an event that's sent twice satisfies one step" {
+  with_server(() => {
+    path = add_funnel(
+      `{"name":"Back","steps":[{"event":"visit"},{"event":"visit"}],"time_limit_seconds":9}`
+    )
+    for _ in 0..2 { act("visitor v1", [("visit", 0)]) }
+
+    expect counts(path) == [1, 0]
+    act("visitor v1", [("visit", 1)])
+    expect counts(path) == [1, 1]
+  })
+}
+
+test "a period has the attempts that started on its days, whenever they ended" {
+  with_server(() => {
+    path = add_funnel(signup)
+    act("visitor before", [("visit", -1), ("form", 1)])
+    act("visitor first", [("visit", 0)])
+    act("visitor last", [("visit", 86_399), ("form", 86_400), ("done", 86_999)])
+    act("visitor after", [("visit", 86_400)])
+    expect counts(path, "?from=2027-01-01&through=2027-01-01") == [2, 1, 1]
+    expect counts(path, "?from=2027-01-01") == [3, 1, 1]
+    expect counts(path, "?through=2026-12-31") == [1, 1, 0]
+    for query in ["from=2027-01-02&through=2027-01-01", "from=2027-02-30"] {
+      expect analyst().get("{path}/totals?{query}").status() == 400
+    }
+
+    expect analyst().get("/funnels/unknown/totals").status() == 404
+  })
+}
+
+test "the longest time limit spans the earliest time and the latest" {
+  with_server(() => {
+    path = add_funnel(signup.replace("600", "{Int.max_value()}"))
+    act("visitor v1", [("visit", -63_965_980_800), ("form", 251_603_539_199)])
+    expect counts(path) == [1, 1, 0]
+    expect counts(path, "?from=0000-01-01&through=9999-12-31") == [1, 1, 0]
+  })
+}
