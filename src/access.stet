@@ -9,18 +9,23 @@ import server/verbs
 
 // These aren't ranks. An application's token sits on many machines, so it can read nothing, and an
 // analyst can't make up the events that they report on.
-pub type Role = application | analyst
+pub type Role = application | analyst | viewer
 
 pub type Tokens { lists: List<(Role, config.Tokens)> }
 
 pub fn Tokens.from_settings() -> Tokens {
   applications = config.tokens_from_env("APPLICATION_TOKENS")
   analysts = config.tokens_from_env("ANALYST_TOKENS")
+  viewers = config.tokens_from_env("VIEWER_TOKENS")
   if analysts.overlaps(applications) {
     fail settings.invalid("ANALYST_TOKENS", "has a token that another role has too")
   }
 
-  Tokens { lists: [(:application, applications), (:analyst, analysts)] }
+  if viewers.overlaps(applications) or viewers.overlaps(analysts) {
+    fail settings.invalid("VIEWER_TOKENS", "has a token that another role has too")
+  }
+
+  Tokens { lists: [(:application, applications), (:analyst, analysts), (:viewer, viewers)] }
 }
 
 // A caller's id starts with their role, so one name in two lists is two callers.
@@ -56,5 +61,18 @@ pub Analyst is verbs.Caller<Text> {
   fn admit(take by: SignedIn<Text>, _given: (), edit _tx: verbs.NoDatabase) -> Analyst {
     require_role(by, [:analyst])
     Analyst { caller: by }
+  }
+}
+
+// A caller who may see funnels' names and totals, as an analyst may too. A route that writes can't
+// take one.
+pub check Viewer {}
+
+pub Viewer is verbs.Caller<Text> {
+  checks = ["viewer"]
+  may_write = false
+  fn admit(take by: SignedIn<Text>, _given: (), edit _tx: verbs.NoDatabase) -> Viewer {
+    require_role(by, [:viewer, :analyst])
+    Viewer {}
   }
 }

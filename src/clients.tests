@@ -5,6 +5,7 @@ import server/scenarios { Reply, TestClient, as_user }
 pub const token_settings: List<Text> = [
   "APPLICATION_TOKENS=web:web-token-0123456789,phone:phone-token-0123456789",
   "ANALYST_TOKENS=ana:ana-token-0123456789",
+  "VIEWER_TOKENS=vic:vic-token-0123456789",
 ]
 
 pub fn client(name: Str) -> TestClient {

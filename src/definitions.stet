@@ -3,7 +3,7 @@ import error
 import json { Json }
 import server/http { Request, Response }
 import server/verbs { Verbs }
-import ./access { Analyst }
+import ./access { Analyst, Viewer }
 import ./funnel { Funnel }
 import ./state { database }
 
@@ -24,13 +24,14 @@ data Listed { id: Text, name: Text }
 data Listing { funnels: List<Listed>, next: Text? }
 Listing is Json { writes_null = true }
 
-fn list(_: Analyst, request: Request, wanted: Wanted) -> Listing {
+fn list(_: Viewer, request: Request, wanted: Wanted) -> Listing {
   database.read(request, state => {
     page = state.funnels.all().page(wanted.cursor, 100, (id, row) => Listed { id, name: row.name })
     Listing { funnels: page.items, next: page.next }
   })
 }
 
+// This isn't for viewers, since a filter may name someone, as by their email address.
 fn show(_: Analyst, request: Request, id: Str) -> Funnel {
   error.found(database.read(request, state => state.funnels.get(id)))
 }

@@ -4,7 +4,7 @@ import json { Json }
 import time { Date }
 import server/http { Request }
 import server/verbs { Verbs }
-import ./access { Analyst }
+import ./access { Viewer }
 import ./funnel { Funnel }
 import ./progress { Progress }
 import ./state { database, State }
@@ -17,7 +17,8 @@ pub fn add_routes(edit router: http.Router<Text>) {
   })
 }
 
-// The days on which an attempt may have started, in UTC.
+// The days on which an attempt may have started, in UTC. They're whole days so that a viewer can't
+// narrow the totals to the moment when one person arrived.
 data Period is http.Query { from: Date? = none, through: Date? = none }
 
 // These are beyond the years 0 to 9999, which an event's time is in.
@@ -35,7 +36,7 @@ fn measure(state: State, id: Str, period: Period) -> (Funnel, Progress) {
 
 data Totals is Json { name: Text, steps: List<StepTotal> }
 
-fn show_totals(_: Analyst, request: Request, id: Str, period: Period) -> Totals {
+fn show_totals(_: Viewer, request: Request, id: Str, period: Period) -> Totals {
   database.read(request, state => {
     (definition, reached) = measure(state, id, period)
     Totals { name: definition.name, steps: tally.totals(definition, reached) }

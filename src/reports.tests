@@ -1,5 +1,5 @@
 import server/scenarios
-import ./clients { add_funnel, analyst, event_json, post_events, post_link, token_settings }
+import ./clients { add_funnel, analyst, client, event_json, post_events, post_link, token_settings }
 import ./main
 
 with scenarios
@@ -39,7 +39,7 @@ test "the totals say where people gave up" {
     act("visitor skipped", [("form", 1), ("done", 2)])
     act("visitor filtered", [("visit", 0), ("done", 2)])
     _ = post_events([event_json("bad form", "form", "visitor filtered", 1, `{"ok":false}`)])
-    expect analyst().get("{path}/totals").body
+    expect client("vic").get("{path}/totals").body
       == `{"name":"Signup","steps":[{"event":"visit","people":3,"dropped":0},{"event":"form","people":2,"dropped":1},{"event":"done","people":1,"dropped":1}]}`
   })
 }
