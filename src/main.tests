@@ -12,7 +12,7 @@ const one_step = `{"name":"Visits","steps":[{"event":"visit"}],"time_limit_secon
 test "each route admits just the roles that it's for" {
   with_server(() => {
     path = add_funnel(one_step)
-    totals = "{path}/totals"
+    (totals, report) = ("{path}/totals", "{path}/report")
     for (method, target, body, allowed) in [
       ("POST", "/events", `{"events":[]}`, "web"),
       ("POST", "/links", `{"visitor":"v1","account":"ann"}`, "web"),
@@ -20,6 +20,7 @@ test "each route admits just the roles that it's for" {
       ("POST", "/funnels", one_step, "ana"),
       ("GET", path[..], "", "ana"),
       ("GET", totals[..], "", "ana vic"),
+      ("GET", report[..], "", "ana"),
       ("PUT", path[..], one_step, "ana"),
       ("DELETE", path[..], "", "ana"),
     ] {

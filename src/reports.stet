@@ -1,19 +1,21 @@
 // The routes that show a funnel's results. Each is worked out afresh from one state of the store.
 import error
+import format
 import json { Json }
 import time { Date }
 import server/http { Request }
 import server/verbs { Verbs }
-import ./access { Viewer }
+import ./access { Analyst, Viewer }
 import ./funnel { Funnel }
 import ./progress { Progress }
 import ./state { database, State }
-import ./tally { StepTotal }
+import ./tally { StepDelays, StepTotal }
 
 pub fn add_routes(edit router: http.Router<Text>) {
   // A report holds every matching event of its period in memory, and may read millions of them.
   router.with(http.Options { memory: 2 << 30, time_limit: 2m }, group => {
     group.read("GET /funnels/:id/totals", show_totals)
+    group.read("GET /funnels/:id/report", show_report)
   })
 }
 
@@ -40,5 +42,23 @@ fn show_totals(_: Viewer, request: Request, id: Str, period: Period) -> Totals {
   database.read(request, state => {
     (definition, reached) = measure(state, id, period)
     Totals { name: definition.name, steps: tally.totals(definition, reached) }
+  })
+}
+
+data StepReport { total: format.Flat<StepTotal>, delays: format.Flat<StepDelays> }
+data Report is Json { name: Text, steps: List<StepReport> }
+
+fn show_report(_: Analyst, request: Request, id: Str, period: Period) -> Report {
+  database.read(request, state => {
+    (definition, reached) = measure(state, id, period)
+    var steps = List<StepReport>()
+    for step, total in tally.totals(definition, reached) {
+      steps.push(StepReport {
+        total: format.Flat(total),
+        delays: format.Flat(tally.delays(step, reached)),
+      })
+    }
+
+    Report { name: definition.name, steps }
   })
 }

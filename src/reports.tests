@@ -109,3 +109,27 @@ test "the longest time limit spans the earliest time and the latest" {
     expect counts(path, "?from=0000-01-01&through=9999-12-31") == [1, 1, 0]
   })
 }
+
+test "the report has the median delays of each person's furthest attempt" {
+  with_server(() => {
+    path = add_funnel(signup)
+    expect analyst().get("{path}/report").json_at("steps.1")
+      == `{"event":"form","people":0,"dropped":0}`
+    act("visitor quick", [("visit", 0), ("form", 1), ("done", 3)])
+    act("visitor returned", [
+      ("visit", 0),
+      ("form", 500),
+      ("visit", 900),
+      ("form", 904),
+      ("done", 909),
+    ])
+    act("visitor slow", [("visit", 0), ("form", 300)])
+    act("visitor left", [("visit", 0)])
+    report = analyst().get("{path}/report")
+    expect report.json_at("steps.0") == `{"event":"visit","people":4,"dropped":0}`
+    expect report.json_at("steps.1")
+      == `{"event":"form","people":3,"dropped":1,"median_ms_since_previous":4000,"median_ms_since_start":4000}`
+    expect report.json_at("steps.2")
+      == `{"event":"done","people":2,"dropped":1,"median_ms_since_previous":3500,"median_ms_since_start":6000}`
+  })
+}

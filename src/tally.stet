@@ -12,3 +12,29 @@ pub fn totals(definition: Funnel, reached: Progress) -> List<StepTotal> {
     dropped: if step == 0 { 0 } else { reached.count((_, times) => times.size == step) },
   })
 }
+
+// The median delays of those who reached a step. They're none for the first step, and for one that
+// nobody reached.
+pub data StepDelays { median_ms_since_previous: Int? = none, median_ms_since_start: Int? = none }
+
+pub fn delays(step: Size, reached: Progress) -> StepDelays {
+  if step == 0 { return StepDelays {} }
+  StepDelays {
+    median_ms_since_previous: median(delays_between(step - 1, step, reached))?.ms(),
+    median_ms_since_start: median(delays_between(0, step, reached))?.ms(),
+  }
+}
+
+fn delays_between(earlier: Size, later: Size, reached: Progress) -> List<Duration> {
+  require earlier <= later
+
+  reached.filter_map((_, times) => (try times.get(later)) - times[earlier])
+}
+
+// If there are two in the middle, this is halfway between them.
+fn median(take durations: List<Duration>) -> Duration? {
+  if durations.is_empty() { return none }
+  durations.sort()
+  (low, high) = (durations[(durations.size - 1) / 2], durations[durations.size / 2])
+  low + (high - low) / 2
+}
