@@ -33,13 +33,26 @@ test "each route admits just the roles that it's for" {
   })
 }
 
-const filters = `[{"op":"not_equals","property":"n","value":1},{"op":"is_not_set","property":"n"}]`
+const filters = `[`
+  + [
+    `{"property":"n","op":"equals","value":1}`,
+    `{"property":"n","op":"not_equals","value":true}`,
+    `{"property":"n","op":"one_of","values":[1,"a",true]}`,
+    `{"property":"s","op":"contains","value":"a"}`,
+    `{"property":"n","op":"less_than","value":2}`,
+    `{"property":"n","op":"at_most","value":2}`,
+    `{"property":"n","op":"greater_than","value":0}`,
+    `{"property":"n","op":"at_least","value":0}`,
+    `{"property":"n","op":"is_set"}`,
+    `{"property":"x","op":"is_not_set"}`,
+  ].join(",")
+  + `]`
 
 // Everyone shares one set of data, so a "customer" here is just some more of it.
 fn set_up_customer(name: Str) -> Customer {
   definition = one_step.replace("Visits", name).replace(`"visit"`, `"visit","filters":` + filters)
   _ = analyst().put(add_funnel(definition), definition)
-  _ = post_events([event_json(name, "visit", "visitor {name}", 0)])
+  _ = post_events([event_json(name, "visit", "visitor {name}", 0, `{"n":1,"s":"a"}`)])
   _ = post_link(name, name)
   Customer {
     people: [analyst(), client("web"), client("vic")],

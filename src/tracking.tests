@@ -57,6 +57,8 @@ test "a malformed event is refused, with the rest of its batch" {
       `{"id":"2","name":"visit","time":"2027-01-01T00:00:00Z"}`,
       `{"id":"2","name":"visit","time":"2027-01-01T00:00:00Z","visitor":"v","account":"a"}`,
       `{"id":"2","name":"visit","time":"yesterday","visitor":"v"}`,
+      `{"id":"2","name":"visit","time":1798761600,"visitor":"v"}`,
+      `{"id":"2","name":"visit","time":"+17000-01-01T00:00:00Z","visitor":"v"}`,
       event_json("", "visit", "visitor v1", 0),
       event_json("2", "x".repeat(257), "visitor v1", 0),
       event_json("2", "visit", "visitor v1", 0, `{"nested":{}}`),
