@@ -128,3 +128,8 @@ test "the search agrees with trying every choice of events" (seed: u64) {
     expect furthest(timeline, terms) == model_furthest(timeline, terms)
   }
 }
+
+// A search that scanned ahead from each start would run out of time here.
+test "a person may start hundreds of thousands of attempts" {
+  expect reached("a0 ".repeat(300_000) + "b1") == [0, 1]
+}

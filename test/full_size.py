@@ -1,0 +1,119 @@
+#!/usr/bin/env python3
+"""Runs the built server with many people, one very busy person and the largest requests.
+
+PEOPLE sets how many people there are, for timing it by hand.
+"""
+import datetime
+import http.client
+import json
+import os
+import subprocess
+import time
+from concurrent.futures import ThreadPoolExecutor
+
+PEOPLE = int(os.environ.get("PEOPLE", 20_000))
+START = datetime.datetime(2027, 1, 1, tzinfo=datetime.timezone.utc)
+SETTINGS = {
+    **os.environ,
+    "DATA": "data",
+    "APPLICATION_TOKENS": "web:web-token-0123456789",
+    "ANALYST_TOKENS": "ana:ana-token-0123456789",
+    "VIEWER_TOKENS": "vic:vic-token-0123456789",
+}
+
+
+def call(who, method, path, body=None, status=200):
+    connection = http.client.HTTPConnection("127.0.0.1", int(os.environ["PORT"]), timeout=180)
+    headers = {"authorization": f"Bearer {who}-token-0123456789", "content-type": "application/json"}
+    connection.request(method, path, body and json.dumps(body, separators=(",", ":")), headers)
+    reply = connection.getresponse()
+    text = reply.read()
+    connection.close()
+    assert reply.status == status, (method, path, reply.status, text)
+    return json.loads(text)
+
+
+def start_server():
+    with open("server.log", "a") as log:
+        server = subprocess.Popen([os.environ["PROGRAM"]], env=SETTINGS, stdout=subprocess.PIPE, stderr=log)
+    assert server.stdout.readline().startswith(b"ready"), open("server.log").read()
+    return server
+
+
+def event(name, kind, who, second, **properties):
+    moment = (START + datetime.timedelta(seconds=second)).isoformat()
+    return {"id": f"{name}/{who}/{second}", "name": name, kind: who, "time": moment, "properties": properties}
+
+
+def post_all(events):
+    for at in range(0, len(events), 1000):
+        batch = events[at:at + 1000]
+        assert call("web", "POST", "/events", {"events": batch})["added"] == len(batch)
+
+
+def add_funnel(steps, seconds, disqualifiers=()):
+    funnel = {"name": "Test", "steps": steps, "time_limit_seconds": seconds, "disqualifiers": disqualifiers}
+    return "/funnels/" + call("ana", "POST", "/funnels", funnel, 201)["id"]
+
+
+def check_counts(path, expected):
+    for who, route in [("vic", "totals"), ("ana", "report")]:
+        began = time.monotonic()
+        steps = call(who, "GET", f"{path}/{route}")["steps"]
+        print(f"{route} of {expected[0]} people: {time.monotonic() - began:.2f} s")
+        assert [step["people"] for step in steps] == expected, steps
+    return steps
+
+
+def many_people():
+    """Everyone visits, half fill in the form, and one in twenty finishes under an account."""
+    events = [event("visit", "visitor", f"v{n}", n, page="/pricing") for n in range(PEOPLE)]
+    events += [event("form", "visitor", f"v{n}", n + 30) for n in range(0, PEOPLE, 2)]
+    events += [event("done", "account", f"a{n}", n + 90) for n in range(0, PEOPLE, 20)]
+    began = time.monotonic()
+    post_all(events)
+    print(f"{len(events)} events: {time.monotonic() - began:.2f} s")
+    links = [{"visitor": f"v{n}", "account": f"a{n}"} for n in range(0, PEOPLE, 20)]
+    with ThreadPoolExecutor(16) as pool:
+        list(pool.map(lambda link: call("web", "POST", "/links", link, 201), links))
+    return add_funnel([{"event": name} for name in ["visit", "form", "done"]], 600)
+
+
+def one_busy_person():
+    """The funnel is as large as one may be, and every event starts an attempt that never ends."""
+    post_all([event("ping", "visitor", "busy", n, n=1) for n in range(50_000)])
+    ping = {"event": "ping", "filters": [{"property": "n", "op": "at_least", "value": 1}] * 20}
+    quit = {"event": "ping", "filters": [{"property": "n", "op": "is_not_set"}] * 20}
+    check_counts(add_funnel([ping] * 19 + [{"event": "never"}], 10**9, [quit] * 20), [1] * 19 + [0])
+
+
+def largest_bodies():
+    wide = event("wide", "visitor", "w" * 200, 0, **{f"p{n}": n for n in range(69_000)})
+    post_all([wide])
+    assert call("web", "POST", "/events", {"events": [wide]})["repeated"] == 1
+    post_all([event("long", "visitor", "w", n, text="x" * 900) for n in range(1000)])
+    choices = {"property": "p68999", "op": "one_of", "values": list(range(59_000, 69_000))}
+    check_counts(add_funnel([{"event": "wide", "filters": [choices]}], 1), [1])
+
+
+def refuses_a_token_with_two_roles():
+    for name, other in [("ANALYST", "APPLICATION"), ("VIEWER", "APPLICATION"), ("VIEWER", "ANALYST")]:
+        settings = {**SETTINGS, f"{name}_TOKENS": SETTINGS[f"{other}_TOKENS"]}
+        ended = subprocess.run([os.environ["PROGRAM"]], env=settings, capture_output=True, timeout=30)
+        assert ended.returncode == 2 and b"another role" in ended.stderr, ended
+
+
+refuses_a_token_with_two_roles()
+server = start_server()
+try:
+    signup = many_people()
+    server.kill()
+    server.wait()
+    server = start_server()
+    steps = check_counts(signup, [PEOPLE, PEOPLE // 2, PEOPLE // 20])
+    assert [step["median_ms_since_previous"] for step in steps[1:]] == [30_000, 60_000], steps
+    one_busy_person()
+    largest_bodies()
+finally:
+    server.kill()
+    server.wait()
