@@ -9,9 +9,45 @@ pub data Hit { time: Moment, arrival: Int, fits: [Bool; max_steps], disqualifies
 
 // An attempt has to start at `opens` or later, and before `closes`. It may finish after that.
 pub data Terms { step_count: StepCount, time_limit: Duration, opens: Moment, closes: Moment }
+  where time_limit >= 0s
+
+// An attempt is the position in the timeline of the event for each step that it reached.
+pub spec fn is_valid(timeline: [Hit], terms: Terms, picks: [Size]) -> Bool {
+  follows_steps(timeline, terms, picks) and not is_disqualified(timeline, terms, picks)
+}
+
+// The positions go up strictly, so no event satisfies two steps.
+spec fn follows_steps(timeline: [Hit], terms: Terms, picks: [Size]) -> Bool {
+  1 <= picks.size <= terms.step_count
+    and every at in picks { at < timeline.size }
+    and terms.opens <= timeline[picks[0]].time < terms.closes
+    and every step, at in picks {
+      timeline[at].fits[step]
+        and timeline[at].time - timeline[picks[0]].time <= terms.time_limit
+        and every earlier in 0..step { picks[earlier] < at }
+    }
+}
+
+// An attempt is under way from its first event until it's complete or its time runs out.
+spec fn is_disqualified(timeline: [Hit], terms: Terms, picks: [Size]) -> Bool {
+  if picks.is_empty() { return false }
+  any at in picks[0]..timeline.size {
+    timeline[at].disqualifies
+      and timeline[at].time - timeline[picks[0]].time <= terms.time_limit
+      and (picks.size < terms.step_count or at <= picks[picks.size - 1])
+  }
+}
+
+pub spec fn is_in_order(timeline: [Hit]) -> Bool {
+  every later in 0..timeline.size {
+    every earlier in 0..later { timeline[earlier].time <= timeline[later].time }
+  }
+}
 
 // Events that have the same time are in the order that they arrived.
 pub fn timeline_of(take hits: List<Hit>) -> List<Hit> {
+  claim is_in_order(result) and is_permutation(result, old hits)
+
   hits.sort_by(hit => (hit.time, hit.arrival))
   hits
 }
@@ -19,9 +55,26 @@ pub fn timeline_of(take hits: List<Hit>) -> List<Hit> {
 // Returns the position of the event for each step that the attempt reached, or an empty list if no
 // attempt is valid. Of those that went equally far, it returns the one that started first.
 pub fn furthest(timeline: [Hit], terms: Terms) -> List<Size> {
+  proved require is_in_order(timeline)
+  claim result.is_empty() or is_valid(timeline, terms, result)
+
+  // No attempt, abandoned or not, hides one that went further.
+  claim every other: List<Size> {
+    if is_valid(timeline, terms, other) {
+      other.size < result.size or (other.size == result.size and result[0] <= other[0])
+    }
+  }
+
   lookahead = Lookahead.of(timeline, terms.step_count)
   var best = List<Size>()
   for start, hit in timeline {
+    invariant best.is_empty() or (is_valid(timeline, terms, best) and best[0] < start)
+    invariant every other: List<Size> {
+      if is_valid(timeline, terms, other) and other[0] < start {
+        other.size < best.size or (other.size == best.size and best[0] <= other[0])
+      }
+    }
+
     if not hit.fits[0] or not (terms.opens <= hit.time < terms.closes) { continue }
     attempt = attempt_from(timeline, terms, lookahead, start)
     if attempt.size > best.size { best = attempt }
@@ -33,26 +86,58 @@ pub fn furthest(timeline: [Hit], terms: Terms) -> List<Size> {
 // Follows the attempt that starts at `start`, and returns an empty list if it's disqualified.
 // Taking the earliest event for each step leaves the most time, and the most events, for the rest.
 fn attempt_from(timeline: [Hit], terms: Terms, lookahead: Lookahead, start: Size) -> List<Size> {
+  proved require is_in_order(timeline) and lookahead.describes(timeline, terms.step_count)
+  proved require start < timeline.size and timeline[start].fits[0]
+  proved require terms.opens <= timeline[start].time < terms.closes
+  claim result.is_empty() or (is_valid(timeline, terms, result) and result[0] == start)
+  claim every other: List<Size> {
+    if is_valid(timeline, terms, other) and other[0] == start { other.size <= result.size }
+  }
+
   started = timeline[start].time
   stop = lookahead.next_disqualifier[start]
   var picks: List<Size> = [start]
   for step in 1..terms.step_count {
+    invariant picks.size == step and picks[0] == start and follows_steps(timeline, terms, picks)
+    invariant step == 1 or picks[step - 1] < stop
+    invariant every other: List<Size> {
+      if follows_steps(timeline, terms, other) and other[0] == start and other.size >= step {
+        picks[step - 1] <= other[step - 1]
+      }
+    }
+
     next = lookahead.next_fit[step][picks[step - 1] + 1]
     if next >= stop or timeline[next].time - started > terms.time_limit { break }
     picks.push(next)
   }
 
-  is_disqualified = picks.size < terms.step_count
+  is_cut_short = picks.size < terms.step_count
     and stop < timeline.size
     and timeline[stop].time - started <= terms.time_limit
-  if stop == start or is_disqualified { [] } else { picks }
+  if stop == start or is_cut_short { [] } else { picks }
 }
 
 // Where the next event of each kind is, from each position in a timeline. With these, trying every
 // start takes time in proportion to the number of events, and not to its square.
 type Lookahead { next_fit: List<List<Size>>, next_disqualifier: List<Size> }
 
+spec fn Lookahead.describes(self, timeline: [Hit], step_count: StepCount) -> Bool {
+  @next_fit.size == step_count
+    and every step in 0..step_count { finds_next(timeline, hit => hit.fits[step], @next_fit[step]) }
+    and finds_next(timeline, hit => hit.disqualifies, @next_disqualifier)
+}
+
+spec fn finds_next(timeline: [Hit], is_wanted: pure fn(Hit) -> Bool, next: [Size]) -> Bool {
+  next.size == timeline.size + 1 and every from, found in next {
+    from <= found <= timeline.size
+      and (found == timeline.size or is_wanted(timeline[found]))
+      and every skipped in from..found { not is_wanted(timeline[skipped]) }
+  }
+}
+
 fn Lookahead.of(timeline: [Hit], step_count: StepCount) -> Lookahead {
+  claim result.describes(timeline, step_count)
+
   Lookahead {
     next_fit: List.filled_by(step_count, step => next_where(timeline, hit => hit.fits[step])),
     next_disqualifier: next_where(timeline, hit => hit.disqualifies),
@@ -62,8 +147,17 @@ fn Lookahead.of(timeline: [Hit], step_count: StepCount) -> Lookahead {
 // For each position, up to and including the timeline's end, returns the first position from there
 // on whose event is wanted. That's the end if there's no such event.
 fn next_where(timeline: [Hit], is_wanted: pure fn(Hit) -> Bool) -> List<Size> {
+  claim finds_next(timeline, is_wanted, result)
+
   var next = List<Size>.filled(timeline.size + 1, timeline.size)
   for at, hit in reverse timeline {
+    invariant next.size == timeline.size + 1
+    invariant every from in at..next.size {
+      from <= next[from] <= timeline.size
+        and (next[from] == timeline.size or is_wanted(timeline[next[from]]))
+        and every skipped in from..next[from] { not is_wanted(timeline[skipped]) }
+    }
+
     next[at] = if is_wanted(hit) { at } else { next[at + 1] }
   }
 
