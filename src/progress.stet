@@ -9,6 +9,9 @@ pub type Progress = Map<Person, List<Moment>>
 
 // Counts the attempts that started at `opens` or later, and before `closes`.
 pub fn in_funnel(state: State, definition: Funnel, opens: Moment, closes: Moment) -> Progress {
+  // A claimed visitor is never counted beside their account.
+  claim every person, _ in result { not is_claimed(state, person) }
+
   time_limit = Duration.from_seconds(definition.time_limit_seconds)
   terms = Terms { step_count: definition.steps.size, time_limit, opens, closes }
   of_each(join_claimed(state, read_hits(state, definition, terms)), terms)
@@ -32,6 +35,8 @@ fn read_hits(state: State, definition: Funnel, terms: Terms) -> Map<Person, List
 
 // Moves each claimed visitor's events to the account that claimed them.
 fn join_claimed(state: State, take posted: Map<Person, List<Hit>>) -> Map<Person, List<Hit>> {
+  claim every person, _ in result { not is_claimed(state, person) }
+
   var joined = Map<Person, List<Hit>>()
   for person, hits in take posted {
     joined.get_or_insert(identify(state, person), []).append(hits)
@@ -40,7 +45,17 @@ fn join_claimed(state: State, take posted: Map<Person, List<Hit>>) -> Map<Person
   joined
 }
 
+spec fn is_claimed(state: State, person: Person) -> Bool {
+  person is :visitor(visitor) and state.links.row(visitor) is not none
+}
+
 fn identify(state: State, person: Person) -> Person {
+  claim if person is :visitor(visitor) and state.links.row(visitor) is some(account) {
+    result is :account(owner) and owner == account
+  } else {
+    result == person
+  }
+
   if person is :visitor(visitor) and state.links.get(visitor) is some(account) {
     return :account(account)
   }
@@ -49,12 +64,23 @@ fn identify(state: State, person: Person) -> Person {
 }
 
 fn of_each(take people: Map<Person, List<Hit>>, terms: Terms) -> Progress {
+  claim every person, _ in result { (old people).has(person) }
+
   var progress = Map<Person, List<Moment>>()
   for person, hits in take people {
-    timeline = attempts.timeline_of(hits)
-    picks = attempts.furthest(timeline, terms)
-    if not picks.is_empty() { progress[person] = picks.map(at => timeline[at].time) }
+    times = step_times(hits, terms)
+    if not times.is_empty() { progress[person] = times }
   }
 
   progress
+}
+
+fn step_times(take hits: List<Hit>, terms: Terms) -> List<Moment> {
+  // No delay is negative, or longer than the time limit.
+  claim every later in 0..result.size {
+    every earlier in 0..later { 0s <= result[later] - result[earlier] <= terms.time_limit }
+  }
+
+  timeline = attempts.timeline_of(hits)
+  attempts.furthest(timeline, terms).map(at => timeline[at].time)
 }

@@ -36,9 +36,11 @@ pub State is saved_state.Stored {
     State { events, events_received: _, funnels: _, links } = after
 
     events_are_final = events.all_old_rows(before.events, _ => false)
-    tx.guard_rule("an event is never changed or removed", events_are_final)
+    kept_events = tx.keeps_rule("an event is never changed or removed", events_are_final)
+    proved require kept_events
 
     links_are_final = links.all_old_rows(before.links, _ => false)
-    tx.guard_rule("a link is never changed or removed", links_are_final)
+    kept_links = tx.keeps_rule("a link is never changed or removed", links_are_final)
+    proved require kept_links
   }
 }

@@ -6,6 +6,18 @@ import ./progress { Progress }
 pub data StepTotal { event: Text, people: Int, dropped: Int }
 
 pub fn totals(definition: Funnel, reached: Progress) -> List<StepTotal> {
+  claim result.size == definition.steps.size
+  claim every step, total in result {
+    total.people == reached.count((_, times) => times.size > step)
+  }
+
+  // Nobody counts twice, and no step has more people than the one before it.
+  claim every total in result { 0 <= total.people <= reached.size }
+  claim every step in 1..result.size {
+    result[step].people <= result[step - 1].people
+      and result[step].dropped == result[step - 1].people - result[step].people
+  }
+
   List.filled_by(definition.steps.size, step => StepTotal {
     event: definition.steps[step].event,
     people: reached.count((_, times) => times.size > step),

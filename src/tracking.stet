@@ -5,7 +5,7 @@ import server/http { Request, Response }
 import server/verbs { Verbs }
 import ./access { Application }
 import ./event { Name, Person, Properties, Value, same_properties }
-import ./state { database, Event, State }
+import ./state { database, Event, EventKey, State }
 
 pub fn add_routes(edit router: http.Router<Text>) {
   router.with(http.Options { max_body: 1 << 20 }, group => group.write("POST /events", add_events))
@@ -44,8 +44,18 @@ fn PostedEvent.known_properties(self) -> Properties {
   known
 }
 
+spec fn keeps_events(before: State, after: State) -> Bool {
+  every key: EventKey {
+    if before.events.row(key) is not none {
+      identical(after.events.row(key), before.events.row(key))
+    }
+  }
+}
+
 // Returns false if the sender has already posted this event.
 fn record(edit state: State, sender: Str, posted: PostedEvent) -> Bool {
+  claim keeps_events(old state, state)
+
   row = Event {
     sender,
     id: posted.id,
@@ -68,8 +78,11 @@ fn record(edit state: State, sender: Str, posted: PostedEvent) -> Bool {
 // The batch is one change, so if any event is refused, none is saved.
 fn add_events(application: Application, request: Request, batch: Batch) -> Response {
   database.write(request, application.caller, (state, tx) => {
+    spec before = state
     var receipt = Receipt {}
     for index, posted in batch.events {
+      invariant keeps_events(before, state)
+
       is_new = record(edit state, tx.user_id, posted) catch e {
         fail error.with_field(e, "events[{index}]")
       }
