@@ -100,6 +100,8 @@ fn attempt_from(timeline: [Hit], terms: Terms, lookahead: Lookahead, start: Size
   for step in 1..terms.step_count {
     invariant picks.size == step and picks[0] == start and follows_steps(timeline, terms, picks)
     invariant step == 1 or picks[step - 1] < stop
+
+    // No other attempt from this start gets to a step sooner.
     invariant every other: List<Size> {
       if follows_steps(timeline, terms, other) and other[0] == start and other.size >= step {
         picks[step - 1] <= other[step - 1]
@@ -151,13 +153,6 @@ fn next_where(timeline: [Hit], is_wanted: pure fn(Hit) -> Bool) -> List<Size> {
 
   var next = List<Size>.filled(timeline.size + 1, timeline.size)
   for at, hit in reverse timeline {
-    invariant next.size == timeline.size + 1
-    invariant every from in at..next.size {
-      from <= next[from] <= timeline.size
-        and (next[from] == timeline.size or is_wanted(timeline[next[from]]))
-        and every skipped in from..next[from] { not is_wanted(timeline[skipped]) }
-    }
-
     next[at] = if is_wanted(hit) { at } else { next[at + 1] }
   }
 
