@@ -13,3 +13,20 @@
 5. Nobody is counted for steps that were out of order, too late or disqualified.
 6. An event or a link that was acknowledged is never lost or changed, so a visitor's activity never moves from one account to another.
 7. A viewer token sees only the totals, and changes nothing.
+
+## Other rules that a user would notice
+- Events are ordered by their own `time`, to the microsecond, and those with the same time by when they arrived, or by their place in a batch.
+- An event may be dated in the past or the future, and counts as soon as it's saved. So a late event or link can change an earlier day's totals.
+- A step that comes exactly at the time limit is in time, and so is a disqualifying event.
+- An event that matches a disqualifier satisfies no step, not even the first.
+- An attempt that still has time left counts as far as it has got, so it's among the `dropped` until it goes on.
+- Of a person's attempts that went equally far, the delays come from the one that started first, using the earliest event for each step.
+- The median of an even number of delays is halfway between the middle two. It's rounded down to a millisecond, and left out if nobody reached the step.
+- An event's `id` belongs to the name of the token that posted it. Keep an application's name when its token is replaced, or its retries will be saved as new events.
+- All applications share the same visitors and accounts, and all analysts the same funnels.
+- A visitor and an account that have the same ID are different people, unless they're linked.
+- Names, IDs and texts are compared exactly, including their case. Numbers are compared by exact value, so 1 is 1.0, and neither is "1".
+- A property that's null is the same as one that's missing. A missing property passes only `not_equals` and `is_not_set`.
+- A viewer sees funnels' names and their steps' event names, but not their filters. Small counts aren't hidden.
+- The server won't start if one token is listed for two roles.
+- Events and links are kept for good. There's no expiry, and no way to erase a person.
