@@ -21,8 +21,12 @@ pub fn add_funnel(definition: Str) -> Text {
 
 // An event that happened this many seconds into 2027. `person` is "visitor v1" or "account ann".
 pub fn event_json(id: Str, name: Str, person: Str, second: Int, properties: Str = `{}`) -> Text {
+  event_json_at(id, name, person, "{Moment.from_seconds(1_798_761_600 + second)}", properties)
+}
+
+// The same, with its time as an application wrote it.
+pub fn event_json_at(id: Str, name: Str, person: Str, time: Str, properties: Str = `{}`) -> Text {
   (kind, who) = person.cut(' ')
-  time = Moment.from_seconds(1_798_761_600 + second)
   "\{\"id\":\"{id}\",\"name\":\"{name}\",\"time\":\"{time}\",\"{kind}\":\"{who else ""}\",\"properties\":{properties}}"
 }
 

@@ -1,5 +1,7 @@
-import server/scenarios
-import ./clients { add_funnel, analyst, client, event_json, post_events, post_link, token_settings }
+import server/scenarios { power_loss, start }
+import ./clients {
+  add_funnel, analyst, client, event_json, event_json_at, post_events, post_link, token_settings,
+}
 import ./main
 
 with scenarios
@@ -131,5 +133,101 @@ test "the report has the median delays of each person's furthest attempt" {
       == `{"event":"form","people":3,"dropped":1,"median_ms_since_previous":4000,"median_ms_since_start":4000}`
     expect report.json_at("steps.2")
       == `{"event":"done","people":2,"dropped":1,"median_ms_since_previous":3500,"median_ms_since_start":6000}`
+  })
+}
+
+// Like `act`, with each time as an application wrote it.
+fn act_at(person: Str, events: [(Str, Str)]) {
+  batch = events.map(((name, time)) => {
+    event_json_at("{person} {name} {time}", name, person, time, `{"ok":true}`)
+  })
+
+  expect post_events(batch).status() == 200
+}
+
+test "events a microsecond apart count in order of time, even after a power loss" {
+  (early, late, expected) = each(("visit", "form", [1, 1, 0]), ("form", "visit", [1, 0, 0]))
+
+  with_server(() => {
+    path = add_funnel(signup)
+    act_at("visitor v1", [
+      (late, "2027-01-01T00:00:00.000002Z"),
+      (early, "2027-01-01T00:00:00.000001Z"),
+    ])
+    expect counts(path) == expected
+    power_loss()
+    start([])
+    expect counts(path) == expected
+  })
+}
+
+test "events in one microsecond count in order of arrival, across devices and a power loss" {
+  (first, second, expected) = each(("visit", "form", [1, 1, 0]), ("form", "visit", [1, 0, 0]))
+
+  with_server(() => {
+    path = add_funnel(signup)
+    _ = post_link("v1", "ann")
+    act_at("visitor v1", [(first, "2027-01-01T00:00:00.000001999Z")])
+    power_loss()
+    start([])
+    act_at("account ann", [(second, "2027-01-01T00:00:00.000001001Z")])
+    expect counts(path) == expected
+  })
+}
+
+test "a step or a disqualifier a microsecond past the time limit is too late" {
+  (name, time, expected) = each(
+    ("form", "2027-01-02T00:09:59.999999Z", [1, 1, 0]),
+    ("form", "2027-01-02T00:10:00.000000Z", [1, 0, 0]),
+    ("bot", "2027-01-02T00:09:59.999999Z", [0, 0, 0]),
+    ("bot", "2027-01-02T00:10:00.000000Z", [1, 0, 0]),
+  )
+
+  with_server(() => {
+    path = add_funnel(signup)
+    act_at("visitor v1", [("visit", "2027-01-01T23:59:59.999999Z"), (name, time)])
+    expect counts(path) == expected
+    expect counts(path, "?through=2027-01-01") == expected
+    expect counts(path, "?from=2027-01-02") == [0, 0, 0]
+  })
+}
+
+test "a time with an offset counts as the moment that it stands for, on that day in UTC" {
+  with_server(() => {
+    path = add_funnel(signup)
+
+    // As texts, these are in the opposite order. In UTC, they're at 23:55, 23:57 and 00:02.
+    act_at("visitor v1", [
+      ("done", "2027-01-01T16:02:00-08:00"),
+      ("form", "2027-01-01T23:57:00Z"),
+      ("visit", "2027-01-02T05:40:00+05:45"),
+    ])
+    expect counts(path, "?from=2027-01-01&through=2027-01-01") == [1, 1, 1]
+    expect counts(path, "?from=2027-01-02") == [0, 0, 0]
+    expect analyst().get("{path}/report").json_at("steps.2")
+      == `{"event":"done","people":1,"dropped":0,"median_ms_since_previous":300000,"median_ms_since_start":420000}`
+  })
+}
+
+// Rounding each time or each delay first, or rounding to the nearest, would give another answer.
+test "a median is rounded down to a millisecond, and nothing is rounded before it" {
+  (one, other, expected) = each(
+    ("001899", "001899", 0),  // 0.999 ms each
+    ("001900", "001900", 1),
+    ("001400", "002400", 1),  // 0.5 and 1.5 ms
+    ("001899", "001900", 0),  // 0.9995 ms
+    ("001900", "002900", 1),  // 1.5 ms
+  )
+
+  with_server(() => {
+    path = add_funnel(signup)
+    for person, micros in [one, other] {
+      formed = "2027-01-01T00:00:00.{micros}Z"
+      act_at("visitor {person}", [("visit", "2027-01-01T00:00:00.000900Z"), ("form", formed)])
+    }
+
+    report = analyst().get("{path}/report")
+    expect report.int_at("steps.1.median_ms_since_previous") == expected
+    expect report.int_at("steps.1.median_ms_since_start") == expected
   })
 }

@@ -1,6 +1,6 @@
 import tasks
 import server/scenarios { anonymous, power_loss, start }
-import ./clients { client, event_json, post_events, post_link, token_settings }
+import ./clients { client, event_json, event_json_at, post_events, post_link, token_settings }
 import ./main
 
 with scenarios
@@ -23,6 +23,15 @@ test "a repeat may reorder its properties, and a null is no property" {
     first = event_json("1", "visit", "visitor v1", 0, `{"a":1,"b":"x","c":true,"d":null}`)
     again = event_json("1", "visit", "visitor v1", 0, `{"c":true,"b":"x","a":1.0}`)
     expect post_events([first, again]).body == `{"added":1,"repeated":1}`
+  })
+}
+
+test "a repeat may have another offset, but not be a microsecond later" {
+  with_server(() => {
+    first = event_json_at("1", "visit", "visitor v1", "2027-01-01T00:00:00.000001Z")
+    again = event_json_at("1", "visit", "visitor v1", "2026-12-31T19:00:00.000001-05:00")
+    expect post_events([first, again]).body == `{"added":1,"repeated":1}`
+    expect post_events([first.replace("000001Z", "000002Z")]).text_at("error") == "id_reused"
   })
 }
 
@@ -57,6 +66,7 @@ test "a malformed event is refused, with the rest of its batch" {
       `{"id":"2","name":"visit","time":"2027-01-01T00:00:00Z"}`,
       `{"id":"2","name":"visit","time":"2027-01-01T00:00:00Z","visitor":"v","account":"a"}`,
       `{"id":"2","name":"visit","time":"yesterday","visitor":"v"}`,
+      `{"id":"2","name":"visit","time":"2027-01-01T00:00:00","visitor":"v"}`,
       `{"id":"2","name":"visit","time":1798761600,"visitor":"v"}`,
       `{"id":"2","name":"visit","time":"+17000-01-01T00:00:00Z","visitor":"v"}`,
       event_json("", "visit", "visitor v1", 0),
