@@ -23,15 +23,17 @@ pub type Filters = List<Filter> where it.size <= 20, "must have at most 20 filte
 // In JSON, this is as in {"property":"plan","op":"equals","value":"pro"}.
 pub data Filter { property: Name, condition: format.Flat<Condition> }
 
+// The cases whose `value` has to be a number come first. Otherwise the access test takes `value`
+// for a text in every case, and can't make up a valid request for these.
 pub type Condition =
-  | equals(Exact)
-  | not_equals(Exact)
-  | one_of(Choices)
-  | contains(Fragment)
   | less_than(Bound)
   | at_most(Bound)
   | greater_than(Bound)
   | at_least(Bound)
+  | equals(Exact)
+  | not_equals(Exact)
+  | one_of(Choices)
+  | contains(Fragment)
   | is_set
   | is_not_set
 
