@@ -1,6 +1,7 @@
 import json
 import random
 import ./event
+import ./model
 import ./state { Event }
 
 // Two steps share a name, and so do a step and the disqualifier.
@@ -60,4 +61,38 @@ test "progress agrees with a plain model, whatever the links and the order of ar
   funnel = json.decode<Funnel>(definition)
   found = in_funnel(state, funnel, Moment.from_seconds(opens), Moment.from_seconds(closes))
   expect Map.of_pairs(found.map((person, times) => (person, Int(times.size)))) == expected
+}
+
+fn stored(case: model.Case) -> State {
+  var state = State {}
+  for visitor, account in case.links { state.links.insert(visitor, account) }
+  for arrival, act in case.acts {
+    (kind, who) = act.person.cut(' ')
+    id = who else panic("a person has a kind and an ID")
+    state.events.insert((act.name, act.time, arrival), Event {
+      sender: "web",
+      id: "{arrival}",
+      person: if kind == "visitor" { :visitor(id) } else { :account(id) },
+      properties: json.decode<event.Properties>(act.properties_json()),
+    })
+  }
+
+  state
+}
+
+table label(person: Person) -> Text {
+  :visitor(id) => "visitor {id}"
+  :account(id) => "account {id}"
+}
+
+test "in any funnel, each person's times are those of the model's furthest attempt" (seed: u64) {
+  var rng = random.new(seed)
+  for _ in 0..5 {
+    case = model.random_case(edit rng)
+    funnel = json.decode<Funnel>(case.funnel_json())
+    (opens, closes) = (model.midnight - 1s * rng.below(8), model.midnight + 1s * rng.below(8))
+    found = in_funnel(stored(case), funnel, opens, closes)
+    expect Map.of_pairs(found.map((person, times) => (label(person), times)))
+      == case.progress(opens, closes)
+  }
 }

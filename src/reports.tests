@@ -1,8 +1,10 @@
+import random
 import server/scenarios { power_loss, start }
 import ./clients {
   add_funnel, analyst, client, event_json, event_json_at, post_events, post_link, token_settings,
 }
 import ./main
+import ./model { midnight }
 
 with scenarios
 
@@ -229,5 +231,39 @@ test "a median is rounded down to a millisecond, and nothing is rounded before i
     report = analyst().get("{path}/report")
     expect report.int_at("steps.1.median_ms_since_previous") == expected
     expect report.int_at("steps.1.median_ms_since_start") == expected
+  })
+}
+
+// Sends the events in batches of any size, with repeats, and the links at any point among them.
+fn post_case(case: model.Case, edit rng: random.Rng) {
+  var links = case.links.entry_list(), sent = List<Text>(), batch = List<Text>()
+  for id, act in case.acts {
+    sent.push(event_json_at("{id}", act.name, act.person, "{act.time}", act.properties_json()))
+    batch.push(sent[id])
+    if rng.below(4) == 0 { batch.push(sent[rng.below(sent.size)]) }
+    if rng.below(8) == 0 { expect post_events(replace(edit batch, [])).status() == 200 }
+    if rng.below(16) == 0 and links.pop() is some(link) {
+      expect post_link(link.key, link.value).status() == 201
+    }
+  }
+
+  expect post_events(batch).status() == 200
+  for link in links { expect post_link(link.key, link.value).status() == 201 }
+}
+
+test "in any funnel and period, the totals and the medians are the model's" (seed: u64) {
+  with_server(() => {
+    var rng = random.new(seed)
+    case = model.random_case(edit rng)
+    path = add_funnel(case.funnel_json())
+    post_case(case, edit rng)
+    for (query, opens, closes) in [
+      ("", midnight - 24h, midnight + 24h),
+      ("?through=2027-01-01", midnight - 24h, midnight),
+      ("?from=2027-01-02", midnight, midnight + 24h),
+    ] {
+      expect client("vic").get("{path}/totals{query}").body == case.reply(opens, closes, false)
+      expect analyst().get("{path}/report{query}").body == case.reply(opens, closes, true)
+    }
   })
 }

@@ -1,0 +1,165 @@
+// A plain model of the service, and random cases to compare the two on. It tries every choice of a
+// person's events, and shares no code with the service.
+import json
+import random { Rng }
+
+// `person` is as in "visitor 1", and `size` is the event's only property.
+pub data Act { name: Text, time: Moment, person: Text, size: Int? }
+
+table Check | filters: Str {
+  anything  | `[]`
+  large     | `[{"property":"size","op":"at_least","value":2}]`
+  not_one   | `[{"property":"size","op":"not_equals","value":1}]`
+  two       | `[{"property":"size","op":"greater_than","value":1},{"property":"size","op":"less_than","value":3}]`
+}
+
+pub data Wanted { name: Text, check: Check }
+
+// `acts` are in the order that they arrive, and `links` has each claimed visitor's account.
+pub data Case {
+  steps: List<Wanted>,
+  disqualifiers: List<Wanted>,
+  limit_seconds: Int,
+  acts: List<Act>,
+  links: Map<Text, Text>,
+}
+
+// The start of 2027-01-02.
+pub const midnight = Moment.from_seconds(1_798_848_000)
+
+// Few names and people, so that they overlap. One name is the start of another.
+const names: List<Text> = ["a", "a", "ab", "ab", "b"]
+
+fn random_wanted(edit rng: Rng) -> Wanted {
+  check: Check = if rng.below(2) == 0 { :anything } else { Check.all[rng.below(Check.all.size)] }
+  Wanted { name: names[rng.below(names.size)], check }
+}
+
+// Its time is near midnight, and is often within a microsecond of another's, or of a time limit.
+fn random_act(edit rng: Rng) -> Act {
+  micros = [0, 0, 0, 1, -1, rng.below(1_000_000)][rng.below(6)]
+  Act {
+    name: names[rng.below(names.size)],
+    time: midnight + 1s * (rng.below(12) - 6) + 1us * micros,
+    person: "{["visitor", "visitor", "account"][rng.below(3)]} {rng.below(3)}",
+    size: [none, some(1), some(2), some(3)][rng.below(4)],
+  }
+}
+
+pub fn random_case(edit rng: Rng) -> Case {
+  var links = Map<Text, Text>()
+  for visitor in 0..3 {
+    if rng.below(2) == 0 { links["{visitor}"] = "{rng.below(2)}" }
+  }
+
+  Case {
+    steps: List.filled_by(1 + rng.below(4), _ => random_wanted(edit rng)),
+    disqualifiers: List.filled_by(max(rng.below(4) - 1, 0), _ => random_wanted(edit rng)),
+    limit_seconds: 1 + rng.below(6),
+    acts: List.filled_by(rng.below(50), _ => random_act(edit rng)),
+    links,
+  }
+}
+
+fn matchers_json(matchers: [Wanted]) -> Text {
+  items = matchers.map(each => "\{\"event\":\"{each.name}\",\"filters\":{each.check.filters}}")
+  "[{items.join(",")}]"
+}
+
+pub fn Case.funnel_json(self) -> Text {
+  "\{\"name\":\"f\",\"steps\":{matchers_json(@steps)},\"time_limit_seconds\":{@limit_seconds},"
+    + "\"disqualifiers\":{matchers_json(@disqualifiers)}}"
+}
+
+pub fn Act.properties_json(self) -> Text {
+  if @size is some(size) { json.object().put("size", size).finish() } else { `{}` }
+}
+
+fn Act.is_like(self, wanted: Wanted) -> Bool {
+  @name == wanted.name and match wanted.check {
+    :anything => true
+    :large => @size is some(2 | 3)
+    :not_one => @size is not some(1)
+    :two => @size is some(2)
+  }
+}
+
+fn Case.owner(self, act: Act) -> Text {
+  visitor = act.person.strip_prefix("visitor ") else return act.person
+  if @links.get(visitor) is some(account) { "account {account}" } else { act.person }
+}
+
+// Every way to pick one act for each of the first few steps. The shorter ways come first, and ways
+// of one length are in order of their first act, then their second, and so on.
+fn Case.choices(self, own: [Act]) -> List<List<Size>> {
+  var all = List<List<Size>>(), shorter: List<List<Size>> = [[]]
+  for step in @steps {
+    var longer = List<List<Size>>()
+    for picks in shorter {
+      for at, act in own {
+        if act.is_like(step) and picks.all(earlier => earlier < at) { longer.push(picks + [at]) }
+      }
+    }
+
+    all.extend(longer)
+    shorter = longer
+  }
+
+  all
+}
+
+fn Case.allows(self, own: [Act], picks: [Size]) -> Bool {
+  (first, last) = (picks[0], picks[picks.size - 1])
+  deadline = own[first].time + 1s * @limit_seconds
+  under_way = if picks.size == @steps.size { own[first..last + 1] } else { own[first..] }
+  own[last].time <= deadline
+    and not under_way.any(
+      act => act.time <= deadline and @disqualifiers.any(bad => act.is_like(bad))
+    )
+}
+
+// When each person reached each step, by an attempt that started from `opens` and before `closes`.
+pub fn Case.progress(self, opens: Moment, closes: Moment) -> Map<Text, List<Moment>> {
+  var progress = Map<Text, List<Moment>>()
+  for person, own in @acts.sorted_by(act => act.time).group_by(act => @owner(act)) {
+    for picks in @choices(own) {
+      is_further = picks.size > (progress.get(person)?.size else 0)
+      if is_further and opens <= own[picks[0]].time < closes and @allows(own, picks) {
+        progress[person] = picks.map(at => own[at].time)
+      }
+    }
+  }
+
+  progress
+}
+
+// Drops the least and the greatest until one or two are left, and takes their mean.
+fn median_ms(micros: [Int]) -> Int {
+  var left = micros.sorted()
+  while left.size > 2 { left = copy left[1..left.size - 1] }
+
+  left.sum() / (left.size * 1_000)
+}
+
+// The body of the reply to /report, or without the delays, to /totals.
+pub fn Case.reply(self, opens: Moment, closes: Moment, has_delays: Bool) -> Text {
+  var remaining = @progress(opens, closes).values(), steps = List<Text>()
+  for step, wanted in @steps {
+    before = remaining.size
+    remaining.retain(times => times.size > step)
+    var line = json.object()
+      .put("event", wanted.name)
+      .put("people", remaining.size)
+      .put("dropped", before - remaining.size)
+    if has_delays and step > 0 and not remaining.is_empty() {
+      for (name, since) in [("previous", step - 1), ("start", 0)] {
+        delays = remaining.map(times => times[step].micros() - times[since].micros())
+        line = line.put("median_ms_since_{name}", median_ms(delays))
+      }
+    }
+
+    steps.push(line.finish())
+  }
+
+  "\{\"name\":\"f\",\"steps\":[{steps.join(",")}]}"
+}
