@@ -1,6 +1,7 @@
 import server/access_test { Customer }
 import server/request_search
-import server/scenarios { anonymous }
+import server/scenarios { Reply, anonymous }
+import server/two_worlds
 import ./clients { add_funnel, analyst, client, event_json, post_events, post_link, token_settings }
 
 with scenarios
@@ -58,8 +59,8 @@ fn set_up_customer(name: Str) -> Customer {
     people: [analyst(), client("web"), client("vic")],
     refused: [
       (client("vic"), "POST PUT DELETE /*"),
-      (client("vic"), "GET /funnels/:id/* except /funnels/:id/totals"),
-      (client("web"), "/funnels/*"),
+      (client("vic"), "GET /* except /funnels /funnels/:id/totals /healthz"),
+      (client("web"), "/* except /events /links /healthz"),
     ],
   }
 }
@@ -72,4 +73,64 @@ test "no route lets in a stranger, or gives a viewer more than the totals" {
 
 test "no sequence of requests breaks a rule or gets a 500" (seed: request_search.Seed) {
   request_search.run(with_server, seed, set_up_customer)
+}
+
+// In each of these two histories, on 1 January, two people visit and one of them signs up. They
+// differ in every ID, property, filter, link and delay, and in the number of events.
+fn one_history(path: Str) -> Reply {
+  _ = post_events([
+    event_json("e1", "visit", "visitor laptop", 0, `{"plan":"pro"}`),
+    event_json("e2", "visit", "visitor tablet", 5, `{"plan":"pro"}`),
+    event_json("e3", "done", "account ann", 30, `{"email":"ann@example.com"}`),
+  ])
+  _ = post_link("laptop", "ann")
+  analyst().put(
+    path,
+    `{"name":"Signup","time_limit_seconds":60,"steps":[{"event":"visit","filters":[{"property":"plan","op":"equals","value":"pro"}]},{"event":"done"}]}`,
+  )
+}
+
+fn other_history(path: Str) -> Reply {
+  _ = post_events(
+    events: [
+      event_json("a", "visit", "account bo", 7_000),
+      event_json("b", "visit", "visitor kiosk", 7_100),
+      event_json("c", "visit", "visitor kiosk", 9_000),
+      event_json("d", "done", "visitor kiosk", 9_400, `{"age":41}`),
+      event_json("e", "visit", "visitor robot", 100),
+      event_json("f", "banned", "visitor robot", 101),
+      event_json("g", "search", "visitor other", 86_400),
+    ],
+    sender: "phone",
+  )
+  _ = post_link("spare", "bo")
+  _ = post_link("unused", "cy")
+  analyst().put(
+    path,
+    `{"name":"Signup","time_limit_seconds":900,"steps":[{"event":"visit"},{"event":"done","filters":[{"property":"age","op":"at_least","value":18}]}],"disqualifiers":[{"event":"banned"}]}`,
+  )
+}
+
+// This finds the routes by itself too, and compares whole replies, including refusals and headers.
+test "a viewer can't tell apart two histories that have the same totals" {
+  two_worlds.run(with_server, worlds => {
+    path = add_funnel(one_step)
+    _ = worlds.secretly_either(
+      owner: analyst(),
+      outsiders: [client("vic"), anonymous()],
+      () => one_history(path),
+      () => other_history(path),
+    )
+
+    // A new funnel's id mustn't count the changes before it.
+    _ = add_funnel(one_step.replace("visit", "done"))
+    expect client("vic").get("{path}/totals").json_at("steps.1")
+      == `{"event":"done","people":1,"dropped":1}`
+    worlds.also_get([
+      "{path}/totals?from=2027-01-01&through=2027-01-01",
+      "{path}/totals?from=2027-01-02",
+      "{path}/totals?from=2027-01-02&through=2027-01-01",
+      "{path}/totals?from=2027-01-01T01:00:00Z",
+    ])
+  })
 }
