@@ -28,6 +28,20 @@ pub type State {
 
 pub State is store.Tables
 
+// No two events have the same arrival number, so they have just one order, even if their times tie.
+pub spec fn State.numbers_each_event(self) -> Bool {
+  every key: EventKey { @events.row(key) is none or key.2 < @events_received }
+    and every key: EventKey {
+      every other: EventKey {
+        if @events.row(key) is not none and @events.row(other) is not none and key.2 == other.2 {
+          key == other
+        }
+      }
+    }
+}
+
+pub proof fn new_state_numbers_each_event() { claim State {}.numbers_each_event() }
+
 pub const database = saved_state.Database<State>.new()
 
 pub State is saved_state.Stored {
@@ -42,5 +56,10 @@ pub State is saved_state.Stored {
     links_are_final = links.all_old_rows(before.links, _ => false)
     kept_links = tx.keeps_rule("a link is never changed or removed", links_are_final)
     proved require kept_links
+
+    // Only tests can skip this, since package.stet doesn't let the program call `skip_proof`.
+    if not tx.skips_proof {
+      proved require if before.numbers_each_event() { after.numbers_each_event() }
+    }
   }
 }

@@ -55,6 +55,25 @@ spec fn keeps_events(before: State, after: State) -> Bool {
 // Returns false if the sender has already posted this event.
 fn record(edit state: State, sender: Str, posted: PostedEvent) -> Bool {
   claim keeps_events(old state, state)
+  claim if (old state).numbers_each_event() { state.numbers_each_event() }
+
+  // A new event is saved as it was posted, after every earlier arrival. Nothing else is ever added.
+  spec key = (posted.name, posted.time, old state.events_received)
+  claim if succeeds and result {
+    state.events_received == key.2 + 1
+      and state.events.differs_only_at(old state.events, key)
+      and state.events.row(key) is some(saved)
+      and (saved.sender, saved.id) == (sender, posted.id)
+      and match saved.person {
+        :visitor(visitor) => posted.visitor == visitor and posted.account is none
+        :account(account) => posted.account == account and posted.visitor is none
+      }
+      and every name: Name {
+        identical(saved.properties.get(name), posted.properties.get(name) else none)
+      }
+  } else {
+    identical(state, old state)
+  }
 
   row = Event {
     sender,
@@ -82,6 +101,7 @@ fn add_events(application: Application, request: Request, batch: Batch) -> Respo
     var receipt = Receipt {}
     for index, posted in batch.events {
       invariant keeps_events(before, state)
+      invariant if before.numbers_each_event() { state.numbers_each_event() }
 
       is_new = record(edit state, tx.user_id, posted) catch e {
         fail error.with_field(e, "events[{index}]")
