@@ -38,18 +38,28 @@ spec fn is_disqualified(timeline: [Hit], terms: Terms, picks: [Size]) -> Bool {
   }
 }
 
+// Events that have the same time are in the order that they arrived.
+pub spec fn Hit.is_before(self, other: Hit) -> Bool {
+  @time < other.time or (@time == other.time and @arrival < other.arrival)
+}
+
 pub spec fn is_in_order(timeline: [Hit]) -> Bool {
   every later in 0..timeline.size {
-    every earlier in 0..later { timeline[earlier].time <= timeline[later].time }
+    every earlier in 0..later { not timeline[later].is_before(timeline[earlier]) }
   }
 }
 
-// Events that have the same time are in the order that they arrived.
 pub fn timeline_of(take hits: List<Hit>) -> List<Hit> {
   claim is_in_order(result) and is_permutation(result, old hits)
 
   hits.sort_by(hit => (hit.time, hit.arrival))
   hits
+}
+
+// Whether `picks` goes further than `other`, or goes as far and gets to no step later.
+spec fn is_as_good(picks: [Size], other: [Size]) -> Bool {
+  other.size < picks.size
+    or (other.size == picks.size and every step, at in picks { at <= other[step] })
 }
 
 // Returns the position of the event for each step that the attempt reached, or an empty list if no
@@ -60,9 +70,7 @@ pub fn furthest(timeline: [Hit], terms: Terms) -> List<Size> {
 
   // No attempt, abandoned or not, hides one that went further.
   claim every other: List<Size> {
-    if is_valid(timeline, terms, other) {
-      other.size < result.size or (other.size == result.size and result[0] <= other[0])
-    }
+    if is_valid(timeline, terms, other) { is_as_good(result, other) }
   }
 
   lookahead = Lookahead.of(timeline, terms.step_count)
@@ -70,9 +78,11 @@ pub fn furthest(timeline: [Hit], terms: Terms) -> List<Size> {
   for start, hit in timeline {
     invariant best.is_empty() or (is_valid(timeline, terms, best) and best[0] < start)
     invariant every other: List<Size> {
-      if is_valid(timeline, terms, other) and other[0] < start {
-        other.size < best.size or (other.size == best.size and best[0] <= other[0])
-      }
+      if is_valid(timeline, terms, other) and other[0] < start { other.size <= best.size }
+    }
+
+    invariant every other: List<Size> {
+      if is_valid(timeline, terms, other) and other.size == best.size { is_as_good(best, other) }
     }
 
     if not hit.fits[0] or not (terms.opens <= hit.time < terms.closes) { continue }
@@ -94,6 +104,12 @@ fn attempt_from(timeline: [Hit], terms: Terms, lookahead: Lookahead, start: Size
     if is_valid(timeline, terms, other) and other[0] == start { other.size <= result.size }
   }
 
+  claim every other: List<Size> {
+    if is_valid(timeline, terms, other) and other[0] >= start and other.size == result.size {
+      is_as_good(result, other)
+    }
+  }
+
   started = timeline[start].time
   stop = lookahead.next_disqualifier[start]
   var picks: List<Size> = [start]
@@ -101,10 +117,10 @@ fn attempt_from(timeline: [Hit], terms: Terms, lookahead: Lookahead, start: Size
     invariant picks.size == step and picks[0] == start and follows_steps(timeline, terms, picks)
     invariant step == 1 or picks[step - 1] < stop
 
-    // No other attempt from this start gets to a step sooner.
+    // No attempt from this start or a later one gets to a step sooner.
     invariant every other: List<Size> {
-      if follows_steps(timeline, terms, other) and other[0] == start and other.size >= step {
-        picks[step - 1] <= other[step - 1]
+      if follows_steps(timeline, terms, other) and other[0] >= start and other.size >= step {
+        every done, at in picks { at <= other[done] }
       }
     }
 
