@@ -57,7 +57,7 @@ pub fn timeline_of(take hits: List<Hit>) -> List<Hit> {
 }
 
 // Whether `picks` goes further than `other`, or goes as far and gets to no step later.
-spec fn is_as_good(picks: [Size], other: [Size]) -> Bool {
+pub spec fn is_as_good(picks: [Size], other: [Size]) -> Bool {
   other.size < picks.size
     or (other.size == picks.size and every step, at in picks { at <= other[step] })
 }

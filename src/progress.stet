@@ -1,7 +1,10 @@
 // Works out how far each person got in a funnel, from the stored events and links.
+part proofs/progress
+
 import ./attempts { Hit, Terms }
 import ./event { Person }
 import ./funnel { Funnel }
+import ./meaning { is_attempt, is_furthest }
 import ./state { State }
 
 // When each person's furthest valid attempt reached each step. It has nobody who reached none.
@@ -75,12 +78,18 @@ fn of_each(take people: Map<Person, List<Hit>>, terms: Terms) -> Progress {
   progress
 }
 
+spec fn has_no_repeat(hits: [Hit]) -> Bool { hits.all_distinct(hit => hit.arrival) }
+
 fn step_times(take hits: List<Hit>, terms: Terms) -> List<Moment> {
+  claim if has_no_repeat(old hits) { is_furthest(old hits, terms, result) }
+
   // No delay is negative, or longer than the time limit.
   claim every later in 0..result.size {
     every earlier in 0..later { 0s <= result[later] - result[earlier] <= terms.time_limit }
   }
 
   timeline = attempts.timeline_of(hits)
-  attempts.furthest(timeline, terms).map(at => timeline[at].time)
+  picks = attempts.furthest(timeline, terms)
+  proof if has_no_repeat(old hits) { positions_give_furthest(old hits, timeline, terms, picks) }
+  picks.map(at => timeline[at].time)
 }

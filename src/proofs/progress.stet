@@ -1,0 +1,55 @@
+// The lemmas that carry the proof of the furthest attempt up to the stored events.
+part of progress
+
+// The search's best positions in a timeline are the furthest attempt among the unsorted events.
+proof fn positions_give_furthest(hits: [Hit], timeline: [Hit], terms: Terms, picks: [Size]) {
+  require has_no_repeat(hits), is_permutation(timeline, hits), attempts.is_in_order(timeline)
+  require timeline.size <= 1 << 48
+  require picks.is_empty() or attempts.is_valid(timeline, terms, picks)
+  require every other: List<Size> {
+    if attempts.is_valid(timeline, terms, other) { attempts.is_as_good(picks, other) }
+  }
+
+  claim is_furthest(hits, terms, picks.map(at => timeline[at].time))
+
+  permutation_distinct(timeline, hits, hit => hit.arrival)
+  permutation_has_same_items(timeline, hits)
+  prove is_timeline_of(timeline, hits)
+  if not picks.is_empty() { positions_are_attempt(hits, timeline, terms, picks) }
+  prove every other: List<Hit> {
+    if is_attempt(hits, terms, other) {
+      other.size < picks.size
+        or (other.size == picks.size
+          and every step, at in picks { timeline[at].time <= other[step].time })
+    }
+  } by {
+    attempt_has_positions(hits, timeline, terms, other)
+    prove attempts.is_as_good(picks, positions(timeline, other))
+  }
+}
+
+spec fn is_timeline_of(timeline: [Hit], hits: [Hit]) -> Bool {
+  every hit in hits { timeline.has(hit) }
+    and every hit in timeline { hits.has(hit) }
+    and every later in 0..timeline.size {
+      every earlier in 0..later { timeline[earlier].is_before(timeline[later]) }
+    }
+}
+
+proof fn positions_are_attempt(hits: [Hit], timeline: [Hit], terms: Terms, picks: [Size]) {
+  require is_timeline_of(timeline, hits), attempts.is_valid(timeline, terms, picks)
+  claim is_attempt(hits, terms, picks.map(at => timeline[at]))
+}
+
+spec fn positions(timeline: [Hit], attempt: [Hit]) -> List<Size> {
+  attempt.map(hit => Size.of(timeline.find_where(each => each == hit) else 0) else 0)
+}
+
+proof fn attempt_has_positions(hits: [Hit], timeline: [Hit], terms: Terms, attempt: [Hit]) {
+  require is_timeline_of(timeline, hits), is_attempt(hits, terms, attempt), timeline.size <= 1 << 48
+
+  spec picks = positions(timeline, attempt)
+  claim picks.size == attempt.size
+  claim every step, at in picks { at < timeline.size and timeline[at] == attempt[step] }
+  claim attempts.is_valid(timeline, terms, picks)
+}
