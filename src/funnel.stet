@@ -68,6 +68,16 @@ fn Matcher.matches(self, name: Str, properties: Properties) -> Bool {
 
 // Returns what an event means for this funnel, or none if it means nothing.
 pub fn Funnel.hit(self, name: Str, time: Moment, arrival: Int, properties: Properties) -> Hit? {
+  claim (result is not none)
+    == (@steps + @disqualifiers).any(matcher => matcher.matches(name, properties))
+  claim if result is some(hit) {
+    (hit.time, hit.arrival) == (time, arrival)
+      and every index, step in @steps { hit.fits[index] == step.matches(name, properties) }
+      and hit.disqualifies == @disqualifiers.any(matcher => matcher.matches(name, properties))
+  }
+
+  claim result is none or @mentions(name)
+
   var fits = [false; max_steps]
   for index, step in @steps { fits[index] = step.matches(name, properties) }
 
@@ -75,8 +85,14 @@ pub fn Funnel.hit(self, name: Str, time: Moment, arrival: Int, properties: Prope
   if disqualifies or fits.has(true) { Hit { time, arrival, fits, disqualifies } } else { none }
 }
 
+pub spec fn Funnel.mentions(self, name: Str) -> Bool {
+  any step in @steps { step.event == name } or any bad in @disqualifiers { bad.event == name }
+}
+
 // Has each name once, so that a report doesn't read an event twice and let it satisfy two steps.
 pub fn Funnel.event_names(self) -> Set<Text> {
+  claim every name: Text { result.has(name) == @mentions(name) }
+
   var names = Set<Text>()
   for step in @steps { names.add(step.event) }
   for disqualifier in @disqualifiers { names.add(disqualifier.event) }
