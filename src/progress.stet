@@ -1,11 +1,12 @@
 // Works out how far each person got in a funnel, from the stored events and links.
 part proofs/progress
 
+import server/store
 import ./attempts { Hit, Terms }
 import ./event { Person }
 import ./funnel { Funnel }
 import ./meaning { is_attempt, is_furthest }
-import ./state { State }
+import ./state { Event, EventKey, State }
 
 // When each person's furthest valid attempt reached each step. It has nobody who reached none.
 pub type Progress = Map<Person, List<Moment>>
@@ -20,13 +21,65 @@ pub fn in_funnel(state: State, definition: Funnel, opens: Moment, closes: Moment
   of_each(join_claimed(state, read_hits(state, definition, terms)), terms)
 }
 
+// Each person's events, in any order.
+type Histories = Map<Person, List<Hit>>
+
+spec fn has_hit(histories: Histories, person: Person, hit: Hit) -> Bool {
+  histories.get(person) is some(hits) and hits.has(hit)
+}
+
+// Whether the event under this key was posted for this very visitor or account, and means `hit`.
+spec fn stored_as(
+  state: State,
+  definition: Funnel,
+  key: EventKey,
+  person: Person,
+  hit: Hit,
+) -> Bool {
+  state.events.row(key) is some(saved)
+    and saved.person == person
+    and definition.hit(key.0, key.1, key.2, saved.properties) == hit
+}
+
+spec fn is_in_reach(time: Moment, terms: Terms) -> Bool {
+  terms.opens <= time and time - terms.closes <= terms.time_limit
+}
+
 // Reads just the events that could be part of an attempt, under whoever they were posted for.
-fn read_hits(state: State, definition: Funnel, terms: Terms) -> Map<Person, List<Hit>> {
-  var hits = Map<Person, List<Hit>>()
-  ends = terms.closes + terms.time_limit
-  for name in definition.event_names() {
-    for row in state.events.all().from((name, terms.opens)).before((name, ends)) {
+fn read_hits(state: State, definition: Funnel, terms: Terms) -> Histories {
+  claim every person: Person {
+    every hit: Hit {
+      has_hit(result, person, hit)
+        == (is_in_reach(hit.time, terms)
+          and any key: EventKey { stored_as(state, definition, key, person, hit) })
+    }
+  }
+
+  claim if state.numbers_each_event() {
+    every _, own in result { has_no_repeat(own) }
+  }
+
+  var hits = Histories()
+  spec var seen = SpecSet<EventKey>()
+  names = definition.event_names()
+  for name in names {
+    invariant has_just(hits, state, definition, seen)
+    invariant every key: EventKey {
+      seen.has(key) == (names.has(key.0) and not _rest.has(key.0) and is_to_read(state, key, terms))
+    }
+
+    spec earlier = seen
+    for row in events_named(state, name, terms) {
+      invariant has_just(hits, state, definition, seen)
+      invariant every key: EventKey {
+        seen.has(key)
+          == (earlier.has(key)
+            or (key.0 == name and is_to_read(state, key, terms) and not _rest.rows_left().has(key)))
+      }
+
       (_, time, arrival) = row.key()
+      proof unseen_arrival_is_new(hits, state, definition, seen, row.key())
+      spec seen = seen.with_key(row.key())
       saved = row.value()
       hit = definition.hit(name, time, arrival, saved.properties) else continue
       hits.get_or_insert(saved.person, []).push(hit)
@@ -34,6 +87,30 @@ fn read_hits(state: State, definition: Funnel, terms: Terms) -> Map<Person, List
   }
 
   hits
+}
+
+spec fn is_to_read(state: State, key: EventKey, terms: Terms) -> Bool {
+  state.events.row(key) is not none and is_in_reach(key.1, terms)
+}
+
+fn events_named(
+  state: State,
+  name: Str,
+  terms: Terms,
+) -> store.Iter<EventKey, Event, store.OnDisk> {
+  claim not result.has_started and result.plan.is_exact and not result.plan.is_limited
+  claim identical(result.rows_left(), result.plan.rows)
+  claim every key: EventKey {
+    identical(
+      result.plan.rows.get(key),
+      if key.0 == name and is_in_reach(key.1, terms) { state.events.row(key) } else { none },
+    )
+  }
+
+  ends = terms.closes + terms.time_limit
+  proof bounds(name, terms.opens)
+  proof bounds(name, ends)
+  state.events.all().under(name).from((name, terms.opens)).through((name, ends))
 }
 
 // Moves each claimed visitor's events to the account that claimed them.

@@ -53,3 +53,62 @@ proof fn attempt_has_positions(hits: [Hit], timeline: [Hit], terms: Terms, attem
   claim every step, at in picks { at < timeline.size and timeline[at] == attempt[step] }
   claim attempts.is_valid(timeline, terms, picks)
 }
+
+spec fn prefix(parts: store.Prefix<EventKey>) -> store.Prefix<EventKey> { parts }
+
+// What a bound of a walk means for each key.
+proof fn bounds(name: Text, time: Moment) {
+  claim every key: EventKey { prefix(name).covers(key) == (key.0 == name) }
+  claim every key: EventKey {
+    prefix((name, time)).covers(key) == (key.0 == name and key.1 == time)
+  }
+
+  claim every key: EventKey {
+    if key.0 == name { prefix((name, time)).follows(key) == (key.1 < time) }
+  } by {
+    bound_goes_by_time(name, time, key)
+  }
+}
+
+proof fn bound_goes_by_time(name: Text, time: Moment, key: EventKey) {
+  claim if key.0 == name { prefix((name, time)).follows(key) == (key.1 < time) }
+}
+
+// Whether `histories` has the events under these keys, each once, and no others.
+spec fn has_just(
+  histories: Histories,
+  state: State,
+  definition: Funnel,
+  keys: SpecSet<EventKey>,
+) -> Bool {
+  every person: Person {
+    every hit: Hit {
+      has_hit(histories, person, hit) == any key: EventKey {
+        keys.has(key) and stored_as(state, definition, key, person, hit)
+      }
+    }
+  }
+    and if state.numbers_each_event() {
+      every _, own in histories { has_no_repeat(own) }
+    }
+}
+
+proof fn unseen_arrival_is_new(
+  histories: Histories,
+  state: State,
+  definition: Funnel,
+  seen: SpecSet<EventKey>,
+  key: EventKey,
+) {
+  require has_just(histories, state, definition, seen)
+  require state.events.row(key) is not none, not seen.has(key)
+  claim if state.numbers_each_event() {
+    every _, own in histories {
+      every hit in own { hit.arrival != key.2 }
+    }
+  }
+
+  prove every person, own in histories {
+    every hit in own { has_hit(histories, person, hit) }
+  }
+}
