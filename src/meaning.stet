@@ -1,6 +1,46 @@
 // What a funnel's results mean, in the words that the claims use. None of this runs, and it says
 // nothing of how the results are found.
 import ./attempts { Hit, Terms }
+import ./event { Person }
+import ./funnel { Funnel }
+import ./progress { Progress }
+import ./state { State }
+
+// `reached` has everyone who made a valid attempt, with the times of their furthest, and nobody
+// else.
+pub spec fn is_progress(
+  state: State,
+  definition: Funnel,
+  opens: Moment,
+  closes: Moment,
+  reached: Progress,
+) -> Bool {
+  time_limit = Duration.from_seconds(definition.time_limit_seconds)
+  terms = Terms { step_count: definition.steps.size, time_limit, opens, closes }
+  every _, times in reached { not times.is_empty() } and every person: Person {
+    is_furthest(history_of(state, definition, person), terms, reached.get(person) else [])
+  }
+}
+
+// Every stored event that's this person's and means something for the funnel, whatever its time.
+pub spec fn history_of(state: State, definition: Funnel, person: Person) -> [Hit] {
+  state.events.entries().filter_map((((name, time, arrival), saved)) => {
+    if owner(state, saved.person) == person {
+      definition.hit(name, time, arrival, saved.properties)
+    } else {
+      none
+    }
+  })
+}
+
+// A claimed visitor's events belong to the account that claimed them.
+pub spec fn owner(state: State, person: Person) -> Person {
+  if person is :visitor(visitor) and state.links.row(visitor) is some(account) {
+    :account(account)
+  } else {
+    person
+  }
+}
 
 // An attempt is one of a person's events for each step that it reached. `history` has all of their
 // events, in any order. Each step's event is strictly later than the last, so none is used twice.

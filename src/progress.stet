@@ -5,7 +5,7 @@ import server/store
 import ./attempts { Hit, Terms }
 import ./event { Person }
 import ./funnel { Funnel }
-import ./meaning { is_attempt, is_furthest }
+import ./meaning { history_of, is_attempt, is_furthest, is_progress, owner }
 import ./state { Event, EventKey, State }
 
 // When each person's furthest valid attempt reached each step. It has nobody who reached none.
@@ -13,37 +13,26 @@ pub type Progress = Map<Person, List<Moment>>
 
 // Counts the attempts that started at `opens` or later, and before `closes`.
 pub fn in_funnel(state: State, definition: Funnel, opens: Moment, closes: Moment) -> Progress {
+  // `State.rules` proves that the condition holds of every state that the server saves.
+  claim if state.numbers_each_event() { is_progress(state, definition, opens, closes, result) }
+
   // A claimed visitor is never counted beside their account.
   claim every person, _ in result { not is_claimed(state, person) }
 
   time_limit = Duration.from_seconds(definition.time_limit_seconds)
   terms = Terms { step_count: definition.steps.size, time_limit, opens, closes }
-  of_each(join_claimed(state, read_hits(state, definition, terms)), terms)
+  joined = join_claimed(state, read_hits(state, definition, terms))
+  spec histories = joined
+  progress = of_each(joined, terms)
+  proof if state.numbers_each_event() {
+    furthest_among_stored(state, definition, terms, histories, progress)
+  }
+
+  progress
 }
 
 // Each person's events, in any order.
 type Histories = Map<Person, List<Hit>>
-
-spec fn has_hit(histories: Histories, person: Person, hit: Hit) -> Bool {
-  histories.get(person) is some(hits) and hits.has(hit)
-}
-
-// Whether the event under this key was posted for this very visitor or account, and means `hit`.
-spec fn stored_as(
-  state: State,
-  definition: Funnel,
-  key: EventKey,
-  person: Person,
-  hit: Hit,
-) -> Bool {
-  state.events.row(key) is some(saved)
-    and saved.person == person
-    and definition.hit(key.0, key.1, key.2, saved.properties) == hit
-}
-
-spec fn is_in_reach(time: Moment, terms: Terms) -> Bool {
-  terms.opens <= time and time - terms.closes <= terms.time_limit
-}
 
 // Reads just the events that could be part of an attempt, under whoever they were posted for.
 fn read_hits(state: State, definition: Funnel, terms: Terms) -> Histories {
@@ -55,9 +44,7 @@ fn read_hits(state: State, definition: Funnel, terms: Terms) -> Histories {
     }
   }
 
-  claim if state.numbers_each_event() {
-    every _, own in result { has_no_repeat(own) }
-  }
+  claim if state.numbers_each_event() { has_each_once(result) }
 
   var hits = Histories()
   spec var seen = SpecSet<EventKey>()
@@ -89,10 +76,7 @@ fn read_hits(state: State, definition: Funnel, terms: Terms) -> Histories {
   hits
 }
 
-spec fn is_to_read(state: State, key: EventKey, terms: Terms) -> Bool {
-  state.events.row(key) is not none and is_in_reach(key.1, terms)
-}
-
+// Walks the events that have this name, and are in reach of an attempt that starts in the period.
 fn events_named(
   state: State,
   name: Str,
@@ -114,11 +98,49 @@ fn events_named(
 }
 
 // Moves each claimed visitor's events to the account that claimed them.
-fn join_claimed(state: State, take posted: Map<Person, List<Hit>>) -> Map<Person, List<Hit>> {
+fn join_claimed(state: State, take posted: Histories) -> Histories {
   claim every person, _ in result { not is_claimed(state, person) }
 
-  var joined = Map<Person, List<Hit>>()
+  // A person has all that was posted for them and for their visitors, and nobody else's.
+  claim every person: Person {
+    every hit: Hit {
+      has_hit(result, person, hit) == any source: Person {
+        owner(state, source) == person and has_hit(old posted, source, hit)
+      }
+    }
+  }
+
+  claim if has_each_once(old posted) {
+    every _, hits in result { has_no_repeat(hits) }
+  }
+
+  var joined = Histories()
+  spec var done = 0
+  spec sources = posted.entry_list()
   for person, hits in take posted {
+    invariant 0 <= done <= sources.size
+    invariant every whose: Person {
+      every hit: Hit {
+        has_hit(joined, whose, hit) == any at in 0..done {
+          owner(state, sources[at].key) == whose and sources[at].value.has(hit)
+        }
+      }
+    }
+
+    invariant if has_each_once(old posted) {
+      every _, own in joined { has_no_repeat(own) }
+    }
+
+    prove sources[done].key == person and sources[done].value == hits
+    prove if has_each_once(old posted) {
+      every whose, own in joined {
+        every hit in own {
+          has_hit(joined, whose, hit) and not any same in hits { same.arrival == hit.arrival }
+        }
+      }
+    }
+
+    spec done += 1
     joined.get_or_insert(identify(state, person), []).append(hits)
   }
 
@@ -130,11 +152,7 @@ spec fn is_claimed(state: State, person: Person) -> Bool {
 }
 
 fn identify(state: State, person: Person) -> Person {
-  claim if person is :visitor(visitor) and state.links.row(visitor) is some(account) {
-    result is :account(owner) and owner == account
-  } else {
-    result == person
-  }
+  claim result == owner(state, person)
 
   if person is :visitor(visitor) and state.links.get(visitor) is some(account) {
     return :account(account)
@@ -143,19 +161,32 @@ fn identify(state: State, person: Person) -> Person {
   person
 }
 
-fn of_each(take people: Map<Person, List<Hit>>, terms: Terms) -> Progress {
-  claim every person, _ in result { (old people).has(person) }
+fn of_each(take people: Histories, terms: Terms) -> Progress {
+  claim every person, times in result { (old people).has(person) and not times.is_empty() }
+  claim every person, hits in old people {
+    if has_no_repeat(hits) { is_furthest(hits, terms, result.get(person) else []) }
+  }
 
   var progress = Map<Person, List<Moment>>()
+  spec var done = 0
+  spec all = people.entry_list()
   for person, hits in take people {
+    invariant 0 <= done <= all.size
+    invariant every at in done..all.size { not progress.has(all[at].key) }
+    invariant every at in 0..done {
+      if has_no_repeat(all[at].value) {
+        is_furthest(all[at].value, terms, progress.get(all[at].key) else [])
+      }
+    }
+
+    prove all[done].key == person and all[done].value == hits
+    spec done += 1
     times = step_times(hits, terms)
     if not times.is_empty() { progress[person] = times }
   }
 
   progress
 }
-
-spec fn has_no_repeat(hits: [Hit]) -> Bool { hits.all_distinct(hit => hit.arrival) }
 
 fn step_times(take hits: List<Hit>, terms: Terms) -> List<Moment> {
   claim if has_no_repeat(old hits) { is_furthest(old hits, terms, result) }

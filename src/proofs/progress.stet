@@ -1,5 +1,43 @@
-// The lemmas that carry the proof of the furthest attempt up to the stored events.
+// The terms and lemmas that carry the proof of the furthest attempt up to the stored events.
 part of progress
+
+spec fn has_no_repeat(hits: [Hit]) -> Bool { hits.all_distinct(hit => hit.arrival) }
+
+spec fn has_hit(histories: Histories, person: Person, hit: Hit) -> Bool {
+  histories.get(person) is some(hits) and hits.has(hit)
+}
+
+// No event is there twice, whether for one person or for two.
+spec fn has_each_once(histories: Histories) -> Bool {
+  every person, hits in histories {
+    has_no_repeat(hits) and every other, others in histories {
+      other == person or every hit in hits {
+        not any same in others { same.arrival == hit.arrival }
+      }
+    }
+  }
+}
+
+// Whether the event under this key was posted for this very visitor or account, and means `hit`.
+spec fn stored_as(
+  state: State,
+  definition: Funnel,
+  key: EventKey,
+  person: Person,
+  hit: Hit,
+) -> Bool {
+  state.events.row(key) is some(saved)
+    and saved.person == person
+    and definition.hit(key.0, key.1, key.2, saved.properties) == hit
+}
+
+spec fn is_in_reach(time: Moment, terms: Terms) -> Bool {
+  terms.opens <= time and time - terms.closes <= terms.time_limit
+}
+
+spec fn is_to_read(state: State, key: EventKey, terms: Terms) -> Bool {
+  state.events.row(key) is not none and is_in_reach(key.1, terms)
+}
 
 // The search's best positions in a timeline are the furthest attempt among the unsorted events.
 proof fn positions_give_furthest(hits: [Hit], timeline: [Hit], terms: Terms, picks: [Size]) {
@@ -110,5 +148,63 @@ proof fn unseen_arrival_is_new(
 
   prove every person, own in histories {
     every hit in own { has_hit(histories, person, hit) }
+  }
+}
+
+proof fn history_has(state: State, definition: Funnel, person: Person) {
+  claim every hit: Hit {
+    history_of(state, definition, person).has(hit) == any source: Person {
+      owner(state, source) == person
+        and any key: EventKey { stored_as(state, definition, key, source, hit) }
+    }
+  }
+}
+
+// An event that's out of reach of the period can't be part of an attempt, or disqualify one.
+proof fn only_reach_matters(hits: [Hit], history: [Hit], terms: Terms, times: [Moment]) {
+  require every hit: Hit {
+    hits.has(hit) == (history.has(hit) and is_in_reach(hit.time, terms))
+  }
+
+  require is_furthest(hits, terms, times)
+  claim is_furthest(history, terms, times)
+
+  prove every attempt: List<Hit> {
+    is_attempt(hits, terms, attempt) == is_attempt(history, terms, attempt)
+  }
+}
+
+// The furthest attempts among the events that were read are the furthest among all that are stored.
+proof fn furthest_among_stored(
+  state: State,
+  definition: Funnel,
+  terms: Terms,
+  joined: Histories,
+  reached: Progress,
+) {
+  require every person: Person {
+    every hit: Hit {
+      has_hit(joined, person, hit)
+        == (is_in_reach(hit.time, terms) and any source: Person {
+          owner(state, source) == person
+            and any key: EventKey { stored_as(state, definition, key, source, hit) }
+        })
+    }
+  }
+
+  require every person, _ in reached { joined.has(person) }
+  require every person, hits in joined { is_furthest(hits, terms, reached.get(person) else []) }
+  claim every person: Person {
+    is_furthest(history_of(state, definition, person), terms, reached.get(person) else [])
+  } by {
+    spec own = joined.get(person) else []
+    history_has(state, definition, person)
+    prove every hit: Hit { own.has(hit) == has_hit(joined, person, hit) }
+    only_reach_matters(
+      own,
+      history_of(state, definition, person),
+      terms,
+      reached.get(person) else [],
+    )
   }
 }
