@@ -5,6 +5,7 @@ import ./event { Person }
 import ./funnel { Funnel }
 import ./progress { Progress }
 import ./state { State }
+import ./tally { StepDelays }
 
 // `reached` has everyone who made a valid attempt, with the times of their furthest, and nobody
 // else.
@@ -76,4 +77,28 @@ pub spec fn is_furthest(history: [Hit], terms: Terms, times: [Moment]) -> Bool {
           or (other.size == times.size and every step, time in times { time <= other[step].time })
       }
     }
+}
+
+// The first step has no delays. A later one has the medians of just those who reached it.
+pub spec fn are_delays(reached: Progress, step: Size, delays: StepDelays) -> Bool {
+  if step == 0 { return delays == StepDelays {} }
+  is_median_ms(spans(reached, step - 1, step), delays.median_ms_since_previous)
+    and is_median_ms(spans(reached, 0, step), delays.median_ms_since_start)
+}
+
+// How long each person who reached the later step took to get there from the earlier one.
+pub spec fn spans(reached: Progress, earlier: Int, later: Int) -> [Duration] {
+  reached.entry_list().filter_map(entry => {
+    times = entry.value
+    if 0 <= earlier <= later < times.size { times[later] - times[earlier] } else { none }
+  })
+}
+
+// It's the mean of the middle one or two, rounded down to a millisecond.
+pub spec fn is_median_ms(durations: [Duration], median: Int?) -> Bool {
+  ms = median else return durations.is_empty()
+  if durations.is_empty() { return false }
+  sorted = durations.sorted()
+  twice = sorted[(sorted.size - 1) / 2].micros() + sorted[sorted.size / 2].micros()
+  2_000 * ms <= twice < 2_000 * (ms + 1)
 }

@@ -1,5 +1,6 @@
 // Adds up people's progress, step by step.
 import ./funnel { Funnel }
+import ./meaning { are_delays, is_median_ms, spans }
 import ./progress { Progress }
 
 // `dropped` is how many reached the step before this one, and not this one.
@@ -30,6 +31,8 @@ pub fn totals(definition: Funnel, reached: Progress) -> List<StepTotal> {
 pub data StepDelays { median_ms_since_previous: Int? = none, median_ms_since_start: Int? = none }
 
 pub fn delays(step: Size, reached: Progress) -> StepDelays {
+  claim are_delays(reached, step, result)
+
   if step == 0 { return StepDelays {} }
   StepDelays {
     median_ms_since_previous: median(delays_between(step - 1, step, reached))?.ms(),
@@ -39,14 +42,23 @@ pub fn delays(step: Size, reached: Progress) -> StepDelays {
 
 fn delays_between(earlier: Size, later: Size, reached: Progress) -> List<Duration> {
   require earlier <= later
+  claim result == spans(reached, earlier, later)
 
   reached.filter_map((_, times) => (try times.get(later)) - times[earlier])
 }
 
 // If there are two in the middle, this is halfway between them.
 fn median(take durations: List<Duration>) -> Duration? {
+  claim is_median_ms(old durations, result?.ms())
+
+  // However slow or quick a few people are, at least half are on each side of it.
+  claim if result is some(middle) {
+    2 * (old durations).count(each => each <= middle) >= (old durations).size
+      and 2 * (old durations).count(each => each >= middle) >= (old durations).size
+  }
+
   if durations.is_empty() { return none }
   durations.sort()
   (low, high) = (durations[(durations.size - 1) / 2], durations[durations.size / 2])
-  low + (high - low) / 2
+  1us * (low.micros() + high.micros()).floor_div(2)
 }
