@@ -5,7 +5,7 @@ import ./event { Person }
 import ./funnel { Funnel }
 import ./progress { Progress }
 import ./state { State }
-import ./tally { StepDelays }
+import ./tally { StepDelays, StepTotal }
 
 // `reached` has everyone who made a valid attempt, with the times of their furthest, and nobody
 // else.
@@ -77,6 +77,19 @@ pub spec fn is_furthest(history: [Hit], terms: Terms, times: [Moment]) -> Bool {
           or (other.size == times.size and every step, time in times { time <= other[step].time })
       }
     }
+}
+
+// A step's total counts each person who got at least that far once.
+pub spec fn is_total(definition: Funnel, reached: Progress, step: Size, total: StepTotal) -> Bool {
+  step < definition.steps.size
+    and total.event == definition.steps[step].event
+    and total.people == reached.count((_, times) => times.size > step)
+    and total.dropped
+      == if step == 0 {
+        0
+      } else {
+        reached.count((_, times) => times.size > step - 1) - total.people
+      }
 }
 
 // The first step has no delays. A later one has the medians of just those who reached it.

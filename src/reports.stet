@@ -7,6 +7,7 @@ import server/http { Request }
 import server/verbs { Verbs }
 import ./access { Analyst, Viewer }
 import ./funnel { Funnel }
+import ./meaning { are_delays, is_progress, is_total }
 import ./progress { Progress }
 import ./state { database, State }
 import ./tally { StepDelays, StepTotal }
@@ -27,38 +28,92 @@ data Period is http.Query { from: Date? = none, through: Date? = none }
 const earliest = Moment.from_seconds(-500_000_000_000)
 const latest = Moment.from_seconds(500_000_000_000)
 
+fn Period.opens(self) -> Moment { @from?.start_of_day() else earliest }
+fn Period.closes(self) -> Moment { @through.map(day => day.start_of_day() + 24h) else latest }
+
+// There's such a funnel, and the period has at least one day.
+spec fn can_answer(state: State, id: Str, period: Period) -> Bool {
+  state.funnels.row(id) is not none and period.opens() < period.closes()
+}
+
 // Fails with 404 if there's no such funnel.
 fn measure(state: State, id: Str, period: Period) -> (Funnel, Progress) {
+  claim succeeds == can_answer(state, id, period)
+  claim if succeeds { identical(state.funnels.row(id), some(result.0)) }
+  claim if succeeds and state.numbers_each_event() {
+    is_progress(state, result.0, period.opens(), period.closes(), result.1)
+  }
+
   definition = error.found(state.funnels.get(id))
-  opens = period.from?.start_of_day() else earliest
-  closes = period.through.map(day => day.start_of_day() + 24h) else latest
+  (opens, closes) = (period.opens(), period.closes())
   if opens >= closes { fail error.bad_request("`from` is after `through`") }
   (definition, progress.in_funnel(state, definition, opens, closes))
 }
 
 data Totals is Json { name: Text, steps: List<StepTotal> }
 
+// The proofs cover `totals_for` and `report_for`, so put any new logic there and not in a handler.
 fn show_totals(_: Viewer, request: Request, id: Str, period: Period) -> Totals {
-  database.read(request, state => {
-    (definition, reached) = measure(state, id, period)
-    Totals { name: definition.name, steps: tally.totals(definition, reached) }
-  })
+  database.read(request, state => totals_for(state, id, period))
+}
+
+fn totals_for(state: State, id: Str, period: Period) -> Totals {
+  claim succeeds == can_answer(state, id, period)
+  claim if succeeds and state.funnels.row(id) is some(definition) {
+    result.name == definition.name and result.steps.size == definition.steps.size
+  }
+
+  // Each step counts the people whose furthest valid attempt, among all stored events, reached it.
+  claim if succeeds and state.numbers_each_event() and state.funnels.row(id) is some(definition) {
+    any reached: Progress {
+      is_progress(state, definition, period.opens(), period.closes(), reached)
+        and every step, total in result.steps { is_total(definition, reached, step, total) }
+    }
+  }
+
+  // No step has more people than the one before it.
+  claim if succeeds {
+    every step in 1..result.steps.size {
+      0 <= result.steps[step].people <= result.steps[step - 1].people
+    }
+  }
+
+  (funnel, found) = measure(state, id, period)
+  Totals { name: funnel.name, steps: tally.totals(funnel, found) }
 }
 
 data StepReport { total: format.Flat<StepTotal>, delays: format.Flat<StepDelays> }
 data Report is Json { name: Text, steps: List<StepReport> }
 
 fn show_report(_: Analyst, request: Request, id: Str, period: Period) -> Report {
-  database.read(request, state => {
-    (definition, reached) = measure(state, id, period)
-    var steps = List<StepReport>()
-    for step, total in tally.totals(definition, reached) {
-      steps.push(StepReport {
-        total: format.Flat(total),
-        delays: format.Flat(tally.delays(step, reached)),
-      })
-    }
+  database.read(request, state => report_for(state, id, period))
+}
 
-    Report { name: definition.name, steps }
-  })
+fn report_for(state: State, id: Str, period: Period) -> Report {
+  claim succeeds == can_answer(state, id, period)
+  claim if succeeds and state.funnels.row(id) is some(definition) {
+    result.name == definition.name and result.steps.size == definition.steps.size
+  }
+
+  // It has the same totals, and the median delays of those same attempts.
+  claim if succeeds and state.numbers_each_event() and state.funnels.row(id) is some(definition) {
+    any reached: Progress {
+      is_progress(state, definition, period.opens(), period.closes(), reached)
+        and every step, line in result.steps {
+          is_total(definition, reached, step, line.total.value)
+            and are_delays(reached, step, line.delays.value)
+        }
+    }
+  }
+
+  (funnel, found) = measure(state, id, period)
+  var steps = List<StepReport>()
+  for step, total in tally.totals(funnel, found) {
+    steps.push(StepReport {
+      total: format.Flat(total),
+      delays: format.Flat(tally.delays(step, found)),
+    })
+  }
+
+  Report { name: funnel.name, steps }
 }

@@ -1,6 +1,6 @@
 // Adds up people's progress, step by step.
 import ./funnel { Funnel }
-import ./meaning { are_delays, is_median_ms, spans }
+import ./meaning { are_delays, is_median_ms, is_total, spans }
 import ./progress { Progress }
 
 // `dropped` is how many reached the step before this one, and not this one.
@@ -8,9 +8,7 @@ pub data StepTotal { event: Text, people: Int, dropped: Int }
 
 pub fn totals(definition: Funnel, reached: Progress) -> List<StepTotal> {
   claim result.size == definition.steps.size
-  claim every step, total in result {
-    total.people == reached.count((_, times) => times.size > step)
-  }
+  claim every step, total in result { is_total(definition, reached, step, total) }
 
   // Nobody counts twice, and no step has more people than the one before it.
   claim every total in result { 0 <= total.people <= reached.size }
