@@ -9,6 +9,7 @@ import server/saved_state
 import server/saved_state_disk
 import ./access
 import ./definitions
+import ./privacy
 import ./reports
 import ./state { database }
 import ./tracking

@@ -22,7 +22,7 @@ pub fn add_routes(edit router: http.Router<Text>) {
 
 // The days on which an attempt may have started, in UTC. They're whole days so that a viewer can't
 // narrow the totals to the moment when one person arrived.
-data Period is http.Query { from: Date? = none, through: Date? = none }
+pub data Period is http.Query { from: Date? = none, through: Date? = none }
 
 // These are beyond the years 0 to 9999, which an event's time is in.
 const earliest = Moment.from_seconds(-500_000_000_000)
@@ -50,14 +50,14 @@ fn measure(state: State, id: Str, period: Period) -> (Funnel, Progress) {
   (definition, progress.in_funnel(state, definition, opens, closes))
 }
 
-data Totals is Json { name: Text, steps: List<StepTotal> }
+pub data Totals is Json { name: Text, steps: List<StepTotal> }
 
 // The proofs cover `totals_for` and `report_for`, so put any new logic there and not in a handler.
 fn show_totals(_: Viewer, request: Request, id: Str, period: Period) -> Totals {
   database.read(request, state => totals_for(state, id, period))
 }
 
-fn totals_for(state: State, id: Str, period: Period) -> Totals {
+pub fn totals_for(state: State, id: Str, period: Period) -> Totals {
   claim succeeds == can_answer(state, id, period)
   claim if succeeds and state.funnels.row(id) is some(definition) {
     result.name == definition.name and result.steps.size == definition.steps.size
