@@ -21,6 +21,8 @@ test "each operator passes just the values that it should" {
   expect passing(`"op":"one_of","values":[2,true,"Pro"]`) == `2.0 "Pro" true`
   expect passing(`"op":"one_of","values":[]`) == ""
   expect passing(`"op":"contains","value":"r"`) == `"Pro"`
+  expect passing(`"op":"contains","value":"p"`) == ""
+  expect passing(`"op":"contains","value":"2"`) == `"2"`
   expect passing(`"op":"less_than","value":2`) == "1"
   expect passing(`"op":"at_most","value":2`) == "1 2.0"
   expect passing(`"op":"greater_than","value":2`) == "3"

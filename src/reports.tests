@@ -1,4 +1,5 @@
 import random
+import tasks
 import server/scenarios { power_loss, start }
 import ./clients {
   add_funnel, analyst, client, event_json, event_json_at, post_events, post_link, token_settings,
@@ -84,6 +85,30 @@ test "an event that's sent twice satisfies one step" {
     expect counts(path) == [1, 0]
     act("visitor v1", [("visit", 1)])
     expect counts(path) == [1, 1]
+  })
+}
+
+test "events of one batch that have the same time count in the batch's order" {
+  with_server(() => {
+    path = add_funnel(signup)
+    act("visitor forward", [("visit", 0), ("form", 0), ("done", 0)])
+    expect counts(path) == [1, 1, 1]
+    act("visitor backward", [("done", 0), ("form", 0), ("visit", 0)])
+    expect counts(path) == [2, 1, 1]
+  })
+}
+
+test "totals that race a batch and a link count each of those whole or not at all" {
+  with_server(() => {
+    path = add_funnel(signup)
+    act("visitor v1", [("visit", 0)])
+    _ = simulate(only: [], () => tasks.map_index(3, caller => match caller {
+      0 => act("account ann", [("visit", 1), ("form", 2), ("done", 3)])
+      1 => { expect post_link("v1", "ann").status() == 201 }
+      else => { expect counts(path) is [1, 0, 0] | [2, 1, 1] | [1, 1, 1] }
+    }))
+
+    expect counts(path) == [1, 1, 1]
   })
 }
 

@@ -26,6 +26,16 @@ test "a repeat may reorder its properties, and a null is no property" {
   })
 }
 
+test "a repeat may not change, rename or drop a property" {
+  with_server(() => {
+    _ = post_events([event_json("1", "visit", "visitor v1", 0, `{"a":1}`)])
+    for changed in [`{"a":2}`, `{"a":"1"}`, `{"b":1}`, `{"a":null}`] {
+      reply = post_events([event_json("1", "visit", "visitor v1", 0, changed)])
+      expect reply.text_at("error") == "id_reused"
+    }
+  })
+}
+
 test "a repeat may have another offset, but not be a microsecond later" {
   with_server(() => {
     first = event_json_at("1", "visit", "visitor v1", "2027-01-01T00:00:00.000001Z")
