@@ -76,6 +76,7 @@ pub fn furthest(timeline: [Hit], terms: Terms) -> List<Size> {
   lookahead = Lookahead.of(timeline, terms.step_count)
   var best = List<Size>()
   for start, hit in timeline {
+    // `best` is the best of the attempts that start before this event.
     invariant best.is_empty() or (is_valid(timeline, terms, best) and best[0] < start)
     invariant every other: List<Size> {
       if is_valid(timeline, terms, other) and other[0] < start { other.size <= best.size }
@@ -115,6 +116,8 @@ fn attempt_from(timeline: [Hit], terms: Terms, lookahead: Lookahead, start: Size
   var picks: List<Size> = [start]
   for step in 1..terms.step_count {
     invariant picks.size == step and picks[0] == start and follows_steps(timeline, terms, picks)
+
+    // No step comes after the first disqualifier.
     invariant step == 1 or picks[step - 1] < stop
 
     // No attempt from this start or a later one gets to a step sooner.

@@ -47,7 +47,7 @@ fn read_hits(state: State, definition: Funnel, terms: Terms) -> Histories {
   claim if state.numbers_each_event() { has_each_once(result) }
 
   var hits = Histories()
-  spec var seen = SpecSet<EventKey>()
+  spec var seen = SpecSet<EventKey>()  // the keys that have been read
   names = definition.event_names()
   for name in names {
     invariant has_just(hits, state, definition, seen)
@@ -118,7 +118,7 @@ fn join_claimed(state: State, take posted: Histories) -> Histories {
   spec var done = 0
   spec sources = posted.entry_list()
   for person, hits in take posted {
-    invariant 0 <= done <= sources.size
+    // Each person has the events of just those of their sources that are done.
     invariant every whose: Person {
       every hit: Hit {
         has_hit(joined, whose, hit) == any at in 0..done {
@@ -127,6 +127,7 @@ fn join_claimed(state: State, take posted: Histories) -> Histories {
       }
     }
 
+    // Two sources share no event, so joining them repeats none.
     invariant if has_each_once(old posted) {
       every _, own in joined { has_no_repeat(own) }
     }
@@ -171,8 +172,9 @@ fn of_each(take people: Histories, terms: Terms) -> Progress {
   spec var done = 0
   spec all = people.entry_list()
   for person, hits in take people {
-    invariant 0 <= done <= all.size
     invariant every at in done..all.size { not progress.has(all[at].key) }
+
+    // Everyone so far has their furthest attempt.
     invariant every at in 0..done {
       if has_no_repeat(all[at].value) {
         is_furthest(all[at].value, terms, progress.get(all[at].key) else [])

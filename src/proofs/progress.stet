@@ -50,9 +50,6 @@ proof fn positions_give_furthest(hits: [Hit], timeline: [Hit], terms: Terms, pic
 
   claim is_furthest(hits, terms, picks.map(at => timeline[at].time))
 
-  permutation_distinct(timeline, hits, hit => hit.arrival)
-  permutation_has_same_items(timeline, hits)
-  prove is_timeline_of(timeline, hits)
   if not picks.is_empty() { positions_are_attempt(hits, timeline, terms, picks) }
   prove every other: List<Hit> {
     if is_attempt(hits, terms, other) {
@@ -62,7 +59,6 @@ proof fn positions_give_furthest(hits: [Hit], timeline: [Hit], terms: Terms, pic
     }
   } by {
     attempt_has_positions(hits, timeline, terms, other)
-    prove attempts.is_as_good(picks, positions(timeline, other))
   }
 }
 
@@ -145,19 +141,6 @@ proof fn unseen_arrival_is_new(
       every hit in own { hit.arrival != key.2 }
     }
   }
-
-  prove every person, own in histories {
-    every hit in own { has_hit(histories, person, hit) }
-  }
-}
-
-proof fn history_has(state: State, definition: Funnel, person: Person) {
-  claim every hit: Hit {
-    history_of(state, definition, person).has(hit) == any source: Person {
-      owner(state, source) == person
-        and any key: EventKey { stored_as(state, definition, key, source, hit) }
-    }
-  }
 }
 
 // An event that's out of reach of the period can't be part of an attempt, or disqualify one.
@@ -168,10 +151,6 @@ proof fn only_reach_matters(hits: [Hit], history: [Hit], terms: Terms, times: [M
 
   require is_furthest(hits, terms, times)
   claim is_furthest(history, terms, times)
-
-  prove every attempt: List<Hit> {
-    is_attempt(hits, terms, attempt) == is_attempt(history, terms, attempt)
-  }
 }
 
 // The furthest attempts among the events that were read are the furthest among all that are stored.
@@ -198,8 +177,6 @@ proof fn furthest_among_stored(
     is_furthest(history_of(state, definition, person), terms, reached.get(person) else [])
   } by {
     spec own = joined.get(person) else []
-    history_has(state, definition, person)
-    prove every hit: Hit { own.has(hit) == has_hit(joined, person, hit) }
     only_reach_matters(
       own,
       history_of(state, definition, person),
