@@ -52,6 +52,13 @@ spec fn keeps_events(before: State, after: State) -> Bool {
   }
 }
 
+spec fn PostedEvent.is_by(self, person: Person) -> Bool {
+  match person {
+    :visitor(visitor) => @visitor == visitor and @account is none
+    :account(account) => @account == account and @visitor is none
+  }
+}
+
 // Returns false if the sender has already posted this event.
 fn record(edit state: State, sender: Str, posted: PostedEvent) -> Bool {
   claim keeps_events(old state, state)
@@ -64,15 +71,20 @@ fn record(edit state: State, sender: Str, posted: PostedEvent) -> Bool {
       and state.events.differs_only_at(old state.events, key)
       and state.events.row(key) is some(saved)
       and (saved.sender, saved.id) == (sender, posted.id)
-      and match saved.person {
-        :visitor(visitor) => posted.visitor == visitor and posted.account is none
-        :account(account) => posted.account == account and posted.visitor is none
-      }
+      and posted.is_by(saved.person)
       and every name: Name {
         identical(saved.properties.get(name), posted.properties.get(name) else none)
       }
   } else {
     identical(state, old state)
+  }
+
+  // An event is only passed over if that person already has one with its name and time.
+  claim if succeeds and not result {
+    any arrival: Int {
+      state.events.row((posted.name, posted.time, arrival)) is some(saved)
+        and posted.is_by(saved.person)
+    }
   }
 
   row = Event {
