@@ -16,6 +16,7 @@
 
 ## Other rules that a user would notice
 - Events are ordered by their own `time`, to the microsecond, and those with the same time by when they arrived, or by their place in a batch.
+- A `time` needs a `Z` or an offset, and counts on its day in UTC. Anything finer than a microsecond is dropped.
 - An event may be dated in the past or the future, and counts as soon as it's saved. So a late event or link can change an earlier day's totals.
 - A step that comes exactly at the time limit is in time, and so is a disqualifying event.
 - An event that matches a disqualifier satisfies no step, not even the first.

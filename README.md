@@ -61,17 +61,30 @@ Both results take `from` and `through`, which are optional days in UTC. They cou
 **Limits.** A batch has up to 1,000 events in 1 MiB, and any other body 64 KiB. A funnel has up to 20 steps and 20 disqualifiers, each with up to 20 filters. A name or an ID has up to 256 bytes. Events and links are kept on disk. A result is worked out on each request, and one for a million people took about 4 seconds and 300 MB. One that needs over 2 minutes or 2 GiB fails, so ask for fewer days.
 
 ## What's proved, and what's tested
-These are proved:
-- Given a person's events, and which steps each one matches, the attempt that's found is valid. Its steps are in order, within the time limit and not disqualified, and each uses a different one of those events.
-- No valid attempt among those events goes further, so an abandoned attempt never hides a later one that succeeded.
-- No delay within an attempt is negative, or over the time limit.
-- Given how far each person got, a step's count is the number who reached it, so nobody counts twice. No step has more people than the one before it, and `dropped` is the difference.
-- A claimed visitor is never counted beside their account.
-- No route changes or removes a saved event or link. This assumes that the store works as documented, and it's also checked on every write.
+**Proved of the totals and the report,** for any funnel, period, stored events and links. src/meaning.stet defines the terms.
+- Each person counts by their furthest valid attempt among all of their stored events, and nobody who made one is left out. So an abandoned attempt never hides a later one that succeeded.
+- That attempt starts in the period. Its steps are in order, within the time limit and not disqualified, and each uses a different event. No attempt that goes as far gets to a step sooner.
+- An account's events are its own and its claimed visitors', each just once, and nobody else's. A claimed visitor is never counted beside their account.
+- A step's count is the number of people who reached it, so nobody counts twice. No step has more people than the one before it, and `dropped` is the difference.
+- The delays are the medians of those same attempts, rounded down to a millisecond.
+- The code that works out a result refuses only an unknown funnel or an empty period. The server may still stop it for time or memory.
+- The totals and their refusals depend on nothing but the period, whether the funnel exists, its name, its steps' event names and the counts. So they show nothing more of an ID, a property, a filter or a delay. This doesn't cover how long a reply takes, or its running out of time or memory.
 
-These are only tested:
-- Finding a person's events, each just once, matching them against filters, and passing each person's attempt on to the totals. Tests compare the results with a plain model, on generated events and links.
-- Saving an event once however often it's sent, which the store also checks on every write.
-- The medians, the days of a period, and the JSON of requests and replies.
-- What each role may see and do, including that a viewer sees only the totals.
+Those proofs stop at the value that a handler replies with. They take as given whether an event matches a step's name and filters, and which moments a period's days stand for.
+
+**Proved of what's saved:**
+- No route changes or removes a saved event or link. This is also checked on every write.
+- When an event is recorded, it's saved with the name, time, person, ID and properties that were posted. It's only passed over as a repeat if that person already has one with its name and time.
+- No route gives two events the same place in the order of arrival, which the proofs of the results rely on. That's proved from an empty store on, and nothing checks it of a folder that's opened.
+
+All of the proofs assume that Stet's store and libraries work as documented.
+
+**Checked on every write, and tested:** an application never has two events with one `id`, so an event that's sent twice is saved once.
+
+**Only tested:**
+- Matching an event against filters, the days of a period, reading times with offsets, and the JSON of requests and replies. Tests compare whole replies with a plain model, on generated funnels, events and links, and try times a microsecond to each side of a limit.
+- That a batch's events are all recorded, in its order, and that a repeat is told from a different event under the same `id`.
+- That links and funnels are saved as they were posted.
+- Which routes each role may call, and that a viewer changes nothing.
+- That the list of funnels, headers and other refusals tell a viewer nothing more. A test calls every route under two histories that differ in IDs, properties, filters, links and delays, and compares the replies.
 - Keeping what was acknowledged through crashes, power failures, disk faults and requests that race.
