@@ -96,6 +96,26 @@ def largest_bodies():
     check_counts(add_funnel([{"event": "wide", "filters": [choices]}], 1), [1])
 
 
+def seconds_for(steps, expected, disqualifiers=()):
+    """Takes the best of a few tries, since the machine may be busy."""
+    path = add_funnel(steps, 1, disqualifiers)
+    times = []
+    while len(times) < 5 and sum(times) < 5:
+        began = time.monotonic()
+        totals = call("vic", "GET", f"{path}/totals")
+        times.append(time.monotonic() - began)
+        assert [step["people"] for step in totals["steps"]] == expected, totals
+    return min(times)
+
+
+def a_long_list_of_customers():
+    post_all([event("login", "visitor", f"c{n}", n, org=n) for n in range(20_000)])
+    plain = seconds_for([{"event": "login"}], [20_000])
+    listed = {"property": "org", "op": "one_of", "values": list(range(0, 20_000, 2))}
+    took = seconds_for([{"event": "login", "filters": [listed]}], [10_000])
+    assert took < 4 * plain + 0.1, f"{took:.2f} s with the list, and {plain:.2f} s without"
+
+
 def refuses_a_token_with_two_roles():
     for name, other in [("ANALYST", "APPLICATION"), ("VIEWER", "APPLICATION"), ("VIEWER", "ANALYST")]:
         settings = {**SETTINGS, f"{name}_TOKENS": SETTINGS[f"{other}_TOKENS"]}
@@ -114,6 +134,7 @@ try:
     assert [step["median_ms_since_previous"] for step in steps[1:]] == [30_000, 60_000], steps
     one_busy_person()
     largest_bodies()
+    a_long_list_of_customers()
 finally:
     server.kill()
     server.wait()
