@@ -35,6 +35,41 @@ test "long numbers aren't rounded" {
   expect not passes(`"op":"equals","value":9007199254740993`, `{"p":9007199254740992}`)
 }
 
+// Each line has ways to write one value, and no two lines have the same value.
+const spellings: List<List<Text>> = [
+  ["0", "-0", "0.0", "0e5", "-0.00E-7"],
+  ["1", "1.0", "10e-1", "0.1E+1", "1e000"],
+  ["-1", "-1.00"],
+  ["10", "1e1", "10.0"],
+  ["0.0000001", "1e-7"],
+  ["1000000000000000000000", "1e21"],
+  ["9007199254740992", "9007199254740992.0"],
+  ["9007199254740993", "9.007199254740993e15"],
+  ["1e999999999999999", "10e999999999999998"],
+  ["1e-999999999999999", "0.1e-999999999999998"],
+  [`"1"`, `"\u0031"`],
+  [`"1.0"`],
+  [`"true"`],
+  [`""`],
+  ["true"],
+  ["false"],
+]
+
+test "one_of passes just the values in its list, however they're written" (picks: [(u8, u8)]) {
+  lines = picks.map(pick => Int(pick.0) % spellings.size)
+  var values = List<Text>()
+  for at, line in lines {
+    values.push(spellings[line][Int(picks[at].1) % spellings[line].size])
+  }
+
+  for line, ways in spellings {
+    for way in ways {
+      expect passes(`"op":"one_of","values":[` + values.join(",") + "]", `{"p":` + way + "}")
+        == lines.has(line)
+    }
+  }
+}
+
 test "an event fits each step whose name and filters it matches" {
   funnel = json.decode<Funnel>("""
     \{"name":"f","time_limit_seconds":1,

@@ -116,6 +116,29 @@ def a_long_list_of_customers():
     assert took < 4 * plain + 0.1, f"{took:.2f} s with the list, and {plain:.2f} s without"
 
 
+def long_filters_are_as_quick_as_none():
+    """A list or a text that fills the funnel's body isn't gone through for each event.
+
+    A very long number is, as README.md says under Limits.
+    """
+    post_all([event("open", "visitor", "o", n, text=f"t{n}", number=n + 0.5, flag=True) for n in range(100_000)])
+    plain = seconds_for([{"event": "open"}], [1])
+    for name, op, operand, people in [
+        ("text", "one_of", {"values": [f"t{n}" for n in range(10_000, 17_000)]}, 1),
+        ("text", "one_of", {"values": [0] * 32_000}, 0),
+        ("number", "one_of", {"values": [n + 0.5 for n in range(9_000, 0, -1)]}, 1),
+        ("flag", "one_of", {"values": [False] * 10_000}, 0),
+        ("text", "equals", {"value": "t" * 64_000}, 0),
+        ("text", "not_equals", {"value": "t" * 64_000}, 1),
+        ("text", "contains", {"value": "t" * 64_000}, 0),
+    ]:
+        filtered = {"event": "open", "filters": [{"property": name, "op": op, **operand}]}
+        as_step = seconds_for([filtered], [people])
+        as_disqualifier = seconds_for([{"event": "never"}], [0], [filtered])
+        took = max(as_step, as_disqualifier)
+        assert took < 4 * plain + 0.1, f"{took:.2f} s with {op} on {name}, and {plain:.2f} s without"
+
+
 def refuses_a_token_with_two_roles():
     for name, other in [("ANALYST", "APPLICATION"), ("VIEWER", "APPLICATION"), ("VIEWER", "ANALYST")]:
         settings = {**SETTINGS, f"{name}_TOKENS": SETTINGS[f"{other}_TOKENS"]}
@@ -134,6 +157,7 @@ try:
     assert [step["median_ms_since_previous"] for step in steps[1:]] == [30_000, 60_000], steps
     one_busy_person()
     largest_bodies()
+    long_filters_are_as_quick_as_none()
     a_long_list_of_customers()
 finally:
     server.kill()
