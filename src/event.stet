@@ -23,6 +23,34 @@ pub fn Value.equals(self, other: Value) -> Bool {
   if self is :number(a) and other is :number(b) { compare(a, b) == 0 } else { self == other }
 }
 
+// Two values have the same key just when one `equals` the other. A number's key isn't a Number,
+// since its one spelling may have a longer exponent than was posted.
+type ValueKey = text(Text) | number(Text) | bool(Bool)
+
+fn Value.key(self) -> ValueKey {
+  match self {
+    :text(text) => :text(text)
+    :number(number) =>
+      :number(json.normalize(number.source.bytes) catch _ { panic("a number is valid JSON") })
+    :bool(flag) => :bool(flag)
+  }
+}
+
+// A filter's list may have thousands of values and be tried on millions of events, so it has a set
+// to look them up in. Only the list is saved and shown, as it was posted.
+pub type ValueList { posted: List<Value>, keys: Set<ValueKey> }
+
+pub ValueList is StandIn {
+  fn stand_in(self) -> List<Value> { copy @posted }
+
+  fn from_stand_in(take posted: List<Value>) -> ValueList? {
+    keys = Set.of(posted.map(value => value.key()))
+    ValueList { posted, keys }
+  }
+}
+
+pub fn ValueList.has(self, value: Value) -> Bool { @keys.has(value.key()) }
+
 pub type Properties = Map<Name, Value>
 
 pub fn same_properties(a: Properties, b: Properties) -> Bool {

@@ -2,7 +2,7 @@
 import format
 import json { Json }
 import ./attempts { Hit, max_steps }
-import ./event { Name, Number, Properties, Value, compare }
+import ./event { Name, Number, Properties, Value, ValueList, compare }
 
 pub data Funnel is Json {
   name: Name,
@@ -40,7 +40,7 @@ pub type Condition =
 pub Condition is Json { tag = :member("op") }
 
 pub data Exact { value: Value }
-pub data Choices { values: List<Value> }
+pub data Choices { values: ValueList }
 pub data Fragment { value: Text }
 pub data Bound { value: Number }
 
@@ -50,7 +50,7 @@ fn Condition.accepts(self, property: Value?) -> Bool {
   match self {
     :equals(exact) => value.equals(exact.value)
     :not_equals(exact) => not value.equals(exact.value)
-    :one_of(choices) => choices.values.any(choice => value.equals(choice))
+    :one_of(choices) => choices.values.has(value)
     :contains(fragment) => value is :text(text) and text.contains(fragment.value)
     :less_than(bound) => value is :number(number) and compare(number, bound.value) < 0
     :at_most(bound) => value is :number(number) and compare(number, bound.value) <= 0

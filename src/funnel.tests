@@ -46,6 +46,7 @@ const spellings: List<List<Text>> = [
   ["9007199254740992", "9007199254740992.0"],
   ["9007199254740993", "9.007199254740993e15"],
   ["1e999999999999999", "10e999999999999998"],
+  ["100e999999999999999", "1000e999999999999998"],
   ["1e-999999999999999", "0.1e-999999999999998"],
   [`"1"`, `"\u0031"`],
   [`"1.0"`],
