@@ -96,24 +96,28 @@ def largest_bodies():
     check_counts(add_funnel([{"event": "wide", "filters": [choices]}], 1), [1])
 
 
-def seconds_for(steps, expected, disqualifiers=()):
-    """Takes the best of a few tries, since the machine may be busy."""
-    path = add_funnel(steps, 1, disqualifiers)
-    times = []
-    while len(times) < 5 and sum(times) < 5:
-        began = time.monotonic()
-        totals = call("vic", "GET", f"{path}/totals")
-        times.append(time.monotonic() - began)
-        assert [step["people"] for step in totals["steps"]] == expected, totals
-    return min(times)
+def seconds_for(path, people):
+    began = time.monotonic()
+    totals = call("vic", "GET", f"{path}/totals")
+    assert [step["people"] for step in totals["steps"]] == [people], totals
+    return time.monotonic() - began
+
+
+def check_is_quick(what, path, people, plain):
+    """Compares with the seconds that a plain funnel took. It gets a few tries, since the machine may be busy."""
+    for _ in range(5):
+        took = seconds_for(path, people)
+        if took < 4 * plain + 0.1:
+            return
+    raise AssertionError(f"{took:.2f} s with {what}, and {plain:.2f} s without")
 
 
 def a_long_list_of_customers():
     post_all([event("login", "visitor", f"c{n}", n, org=n) for n in range(20_000)])
-    plain = seconds_for([{"event": "login"}], [20_000])
+    unfiltered = add_funnel([{"event": "login"}], 1)
+    plain = min(seconds_for(unfiltered, 20_000) for _ in range(3))
     listed = {"property": "org", "op": "one_of", "values": list(range(0, 20_000, 2))}
-    took = seconds_for([{"event": "login", "filters": [listed]}], [10_000])
-    assert took < 4 * plain + 0.1, f"{took:.2f} s with the list, and {plain:.2f} s without"
+    check_is_quick("the list", add_funnel([{"event": "login", "filters": [listed]}], 1), 10_000, plain)
 
 
 def long_filters_are_as_quick_as_none():
@@ -122,7 +126,8 @@ def long_filters_are_as_quick_as_none():
     A very long number is, as README.md says under Limits.
     """
     post_all([event("open", "visitor", "o", n, text=f"t{n}", number=n + 0.5, flag=True) for n in range(100_000)])
-    plain = seconds_for([{"event": "open"}], [1])
+    unfiltered = add_funnel([{"event": "open"}], 1)
+    plain = min(seconds_for(unfiltered, 1) for _ in range(3))
     for name, op, operand, people in [
         ("text", "one_of", {"values": [f"t{n}" for n in range(10_000, 17_000)]}, 1),
         ("text", "one_of", {"values": [0] * 32_000}, 0),
@@ -133,10 +138,8 @@ def long_filters_are_as_quick_as_none():
         ("text", "contains", {"value": "t" * 64_000}, 0),
     ]:
         filtered = {"event": "open", "filters": [{"property": name, "op": op, **operand}]}
-        as_step = seconds_for([filtered], [people])
-        as_disqualifier = seconds_for([{"event": "never"}], [0], [filtered])
-        took = max(as_step, as_disqualifier)
-        assert took < 4 * plain + 0.1, f"{took:.2f} s with {op} on {name}, and {plain:.2f} s without"
+        check_is_quick(f"{op} on {name}", add_funnel([filtered], 1), people, plain)
+        check_is_quick(f"{op} on {name} to disqualify", add_funnel([{"event": "never"}], 1, [filtered]), 0, plain)
 
 
 def refuses_a_token_with_two_roles():
