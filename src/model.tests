@@ -10,6 +10,7 @@ table Check | filters: Str {
   anything  | `[]`
   large     | `[{"property":"size","op":"at_least","value":2}]`
   not_one   | `[{"property":"size","op":"not_equals","value":1}]`
+  odd       | `[{"property":"size","op":"one_of","values":[3.0,"2",1]}]`
   two       | `[{"property":"size","op":"greater_than","value":1},{"property":"size","op":"less_than","value":3}]`
 }
 
@@ -80,6 +81,7 @@ fn Act.is_like(self, wanted: Wanted) -> Bool {
     :anything => true
     :large => @size is some(2 | 3)
     :not_one => @size is not some(1)
+    :odd => @size is some(1 | 3)
     :two => @size is some(2)
   }
 }
