@@ -58,7 +58,7 @@ Both results take `from` and `through`, which are optional days in UTC. They cou
 
 **An attempt** starts at any event that matches the first step. Each further step needs a later event, within the time limit of that start. If a disqualifying event comes before the attempt is complete or out of time, the attempt counts for nothing. A person counts by the valid attempt that went furthest. NOTES.md has the finer points.
 
-**Limits.** A batch has up to 1,000 events in 1 MiB, and any other body 64 KiB. A funnel has up to 20 steps and 20 disqualifiers, each with up to 20 filters. A name or an ID has up to 256 bytes. Events and links are kept on disk. A result is worked out on each request, and one for a million people took about 4 seconds and 300 MB. One that needs over 2 minutes or 2 GiB fails, so ask for fewer days.
+**Limits.** A batch has up to 1,000 events in 1 MiB, and any other body 64 KiB. A funnel has up to 20 steps and 20 disqualifiers, each with up to 20 filters. A name or an ID has up to 256 bytes. Events and links are kept on disk. A result is worked out on each request, and one for a million people took about 4 seconds and 300 MB. A `one_of` list's length adds nothing to that, but each filter does, and so does each digit of a number that's compared. With all 800 filters, or a number of 60,000 digits, it took about 75 seconds. One that needs over 2 minutes or 2 GiB fails, so ask for fewer days.
 
 ## What's proved, and what's tested
 **Proved of the totals and the report,** for any funnel, period, stored events and links. src/meaning.stet defines the terms.
@@ -70,7 +70,7 @@ Both results take `from` and `through`, which are optional days in UTC. They cou
 - The code that works out a result refuses only an unknown funnel or an empty period. The server may still stop it for time or memory.
 - The totals and their refusals depend on nothing but the period, whether the funnel exists, its name, its steps' event names and the counts. So they show nothing more of an ID, a property, a filter or a delay. This doesn't cover how long a reply takes, or its running out of time or memory.
 
-Those proofs stop at the value that a handler replies with. They take as given whether an event matches a step's name and filters, and which moments a period's days stand for.
+Those proofs stop at the value that a handler replies with. They take as given whether an event matches a step's name and filters, that working this out never panics, and which moments a period's days stand for.
 
 **Proved of what's saved:**
 - No route changes or removes a saved event or link. This is also checked on every write.
@@ -79,10 +79,11 @@ Those proofs stop at the value that a handler replies with. They take as given w
 
 All of the proofs assume that Stet's store and libraries work as documented.
 
-**Checked on every write, and tested:** an application never has two events with one `id`, so an event that's sent twice is saved once.
+**Checked on every write, and tested:** an application never has two events with one `id`, so an event that it sends twice is saved once.
 
 **Only tested:**
 - Matching an event against filters, the days of a period, reading times with offsets, and the JSON of requests and replies. Tests compare whole replies with a plain model, on generated funnels, events and links, and try times a microsecond to each side of a limit.
+- That a `one_of` list passes just its own values, however a number is written, and that a long list or text in a filter doesn't slow a result.
 - That a batch's events are all recorded, in its order, and that a repeat is told from a different event under the same `id`.
 - That links and funnels are saved as they were posted.
 - Which routes each role may call, and that a viewer changes nothing.

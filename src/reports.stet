@@ -24,7 +24,7 @@ pub fn add_routes(edit router: http.Router<Text>) {
 // narrow the totals to the moment when one person arrived.
 pub data Period is http.Query { from: Date? = none, through: Date? = none }
 
-// These are beyond the years 0 to 9999, which an event's time is in.
+// These are far beyond the years 0 to 9999, which an event's time is written in.
 const earliest = Moment.from_seconds(-500_000_000_000)
 const latest = Moment.from_seconds(500_000_000_000)
 
