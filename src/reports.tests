@@ -88,6 +88,53 @@ test "an event that's sent twice satisfies one step" {
   })
 }
 
+const submit_twice =
+  `{"name":"Twice","steps":[{"event":"submit"},{"event":"submit"}],"time_limit_seconds":3600}`
+
+fn submit(id: Str, visitor: Str, properties: Str = `{}`) -> Text {
+  event_json_at(id, "submit", "visitor {visitor}", "2027-01-04T09:00:00Z", properties)
+}
+
+test "an event that two applications send satisfies one step, and a different one another" {
+  with_server(() => {
+    path = add_funnel(submit_twice)
+    (added, repeated) = (`{"added":1,"repeated":0}`, `{"added":0,"repeated":1}`)
+    first = `{"id":"e1","name":"submit","time":"2027-01-04T09:00:00Z","visitor":"v1"}`
+    expect post_events([first], "web").body == added
+    expect post_events([first], "phone").body == repeated
+    expect counts(path) == [1, 0]
+
+    power_loss()
+    start([])
+    respelt = submit("e1", "v1", `{"plan":null}`).replace("09:00:00Z", "10:00:00+01:00")
+    expect post_events([respelt], "phone").body == repeated
+    expect counts(path) == [1, 0]
+
+    // Those repeats didn't use up the phone's "e1".
+    later = first.replace("09:00", "09:05")
+    expect post_events([later], "phone").body == added
+    expect counts(path) == [1, 1]
+    expect analyst().get("{path}/report").json_at("steps.1")
+      == `{"event":"submit","people":1,"dropped":0,"median_ms_since_previous":300000,"median_ms_since_start":300000}`
+
+    // Each application has saved one of these, under the id of the other.
+    for sender in ["phone", "web"] {
+      expect post_events([first, later], sender).body == `{"added":0,"repeated":2}`
+    }
+
+    refused = post_events([submit("e2", "v2"), submit("e1", "v1", `{"plan":"pro"}`)], "web")
+    expect refused.status() == 409
+    expect refused.text_at("error") == "id_reused" and refused.text_at("field") == "events[1]"
+    expect counts(path) == [1, 1]
+
+    expect post_events([submit("e2", "v2", `{"n":1}`)], "web").body == added
+    expect post_events([submit("e2", "v2", `{"n":1.0}`)], "phone").body == repeated
+    expect counts(path) == [2, 1]
+    expect post_events([submit("e2", "v2", `{"n":"1"}`)], "phone").body == added
+    expect counts(path) == [2, 2]
+  })
+}
+
 test "events of one batch that have the same time count in the batch's order" {
   with_server(() => {
     path = add_funnel(signup)
