@@ -3,10 +3,12 @@ import json
 import server/scenarios { Reply, TestClient, as_user }
 
 pub const token_settings: List<Text> = [
-  "APPLICATION_TOKENS=web:web-token-0123456789,phone:phone-token-0123456789",
+  "APPLICATION_TOKENS=web:web-token-0123456789,phone:phone-token-0123456789,api:api-token-0123456789",
   "ANALYST_TOKENS=ana:ana-token-0123456789",
   "VIEWER_TOKENS=vic:vic-token-0123456789",
 ]
+
+pub const applications: List<Text> = ["web", "phone", "api"]
 
 pub fn client(name: Str) -> TestClient {
   as_user(name).with_header("authorization", "Bearer {name}-token-0123456789")

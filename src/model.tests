@@ -62,6 +62,46 @@ pub fn random_case(edit rng: Rng) -> Case {
   }
 }
 
+// An event is its id and what happened. Who sent it is no part of it.
+pub data Posted { id: Int, act: Act }
+
+// It's often one that was sent before, or that differs from one in just one part.
+pub fn random_posted(edit rng: Rng, sent: [Posted]) -> Posted {
+  other = Posted { id: rng.below(12), act: random_act(edit rng) }
+  var posted = rng.choice(sent) else return other
+  match rng.below(12) {
+    0 | 1 => return other
+    2 => posted.id = other.id
+    3 => posted.act.name = other.act.name
+    4 => posted.act.time += 1us
+    5 => posted.act.person = other.act.person
+    6 => posted.act.size = other.act.size
+    else => {}
+  }
+
+  posted
+}
+
+// A batch's counts, or the position of the event that it's refused for.
+pub type Outcome = accepted(added: Int, repeated: Int) | id_reused(Int)
+
+// The saved events in the order that they arrived, and the ids that each application has used up.
+pub data Ledger { events: List<Posted> = [], used: List<(Text, Int)> = [] }
+
+pub fn Ledger.post(edit self, sender: Str, batch: [Posted]) -> Outcome {
+  var next = copy self
+  for at, posted in batch {
+    if next.events.has(posted) { continue }
+    if next.used.has((sender, posted.id)) { return :id_reused(at) }
+    next.events.push(posted)
+    next.used.push((sender, posted.id))
+  }
+
+  added = next.events.size - @events.size
+  self = next
+  :accepted(added, batch.size - added)
+}
+
 fn matchers_json(matchers: [Wanted]) -> Text {
   items = matchers.map(each => "\{\"event\":\"{each.name}\",\"filters\":{each.check.filters}}")
   "[{items.join(",")}]"

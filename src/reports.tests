@@ -1,8 +1,10 @@
+import json
 import random
 import tasks
 import server/scenarios { power_loss, start }
 import ./clients {
-  add_funnel, analyst, client, event_json, event_json_at, post_events, post_link, token_settings,
+  add_funnel, analyst, applications, client, event_json, event_json_at, post_events, post_link,
+  token_settings,
 }
 import ./main
 import ./model { midnight }
@@ -337,5 +339,54 @@ test "in any funnel and period, the totals and the medians are the model's" (see
       expect client("vic").get("{path}/totals{query}").body == case.reply(opens, closes, false)
       expect analyst().get("{path}/report{query}").body == case.reply(opens, closes, true)
     }
+  })
+}
+
+// Writes its time and its properties in any of the ways that mean the same.
+fn any_spelling(posted: model.Posted, edit rng: random.Rng) -> Text {
+  act = posted.act
+  times = ["{act.time}", "{act.time + 1h}".replace("Z", "+01:00")]
+  plain = act.properties_json()
+  respelt = if act.size is some(size) { "\{\"x\":null,\"size\":{size}.0}" } else { `{"size":null}` }
+  properties = if rng.below(2) == 0 { plain } else { respelt }
+  event_json_at("{posted.id}", act.name, act.person, times[rng.below(2)], properties)
+}
+
+test "whichever applications send them, each different event counts just once" (seed: u64) {
+  with_server(() => {
+    var rng = random.new(seed), ledger = model.Ledger {}, sent = List<model.Posted>()
+    for _ in 0..30 {
+      sender = applications[rng.below(applications.size)]
+      first = sent.size
+      for _ in 0..1 + rng.below(3) { sent.push(model.random_posted(edit rng, sent)) }
+
+      reply = post_events(sent[first..].map(posted => any_spelling(posted, edit rng)), sender)
+      match ledger.post(sender, sent[first..]) {
+        :accepted(added, repeated) => {
+          expect reply.body == json.object().put("added", added).put("repeated", repeated).finish()
+        }
+        :id_reused(at) => {
+          expect reply.status() == 409
+          expect reply.text_at("error") == "id_reused" and reply.text_at("field") == "events[{at}]"
+        }
+      }
+    }
+
+    acts = ledger.events.map(posted => posted.act)
+    case = model.Case { ..model.random_case(edit rng), acts, links: Map() }
+    expect analyst().get("{add_funnel(case.funnel_json())}/report").body
+      == case.reply(midnight - 24h, midnight + 24h, true)
+  })
+}
+
+test "an event that several applications send at once satisfies one step" {
+  with_server(() => {
+    path = add_funnel(submit_twice)
+    replies = simulate(only: [], () => tasks.map(applications, sender => {
+      post_events([submit("e1", "v1")], sender)
+    }))
+
+    expect replies.map(reply => reply.int_at("added")).sorted() == [0, 0, 1]
+    expect counts(path) == [1, 0]
   })
 }
