@@ -4,7 +4,6 @@
 - **Does a disqualified attempt keep the steps that it had already reached?** We took it that it doesn't. It counts for nothing, not even the first step, though the person's other attempts still count.
 - **Are typical delays among "the totals" that a viewer may see?** We took it that they aren't, since the median of a small group is one person's own timing. A viewer gets the counts alone.
 - **What if two accounts claim one visitor, as on a shared computer?** The first claim stands for good, and the second is refused. An application should start a new visitor ID when someone signs out. If it doesn't, the second person's visits count for the first account, and their own signup is missed.
-- **Can two applications report the same event?** We took it that they can't. If they do, it's saved twice, even under one `id`, and the copies can satisfy two steps. The alternative is one set of ids for all applications, whose own ids could then collide.
 - **Should a query name that we don't know be refused?** It's ignored, so `?to=` in place of `?through=` gives totals with no end date. The alternative is a 400, as for a misspelt field in a body.
 - **May a viewer learn something from how long the totals take?** We took it that they may. The time shows roughly how many events have the steps' names, even those that the filters leave out.
 - **Should a token's use of the processor be limited?** It isn't, beyond the limits on each request. Anyone who can read a slow funnel can ask for it again and again.
@@ -12,11 +11,12 @@
 ## Rules that must always hold
 1. A person counts at most once per step, however many devices, tries or repeated events they have.
 2. No step has more people than the one before it.
-3. One event never satisfies two steps, even if its application sends it twice.
+3. One event never satisfies two steps, even if it's sent twice, by whichever applications, in any order or at once.
 4. An abandoned first attempt never hides a later one that succeeded. Each person counts by their furthest valid attempt.
 5. Nobody is counted for steps that were out of order, too late or disqualified.
 6. An event or a link that was acknowledged is never lost or changed, so a visitor's activity never moves from one account to another.
 7. A viewer token sees only the totals, and changes nothing.
+8. A different event is never passed over as a repeat, whichever `id` it has.
 
 ## Other rules that a user would notice
 - Events are ordered by their own `time`, to the microsecond, and those with the same time by when they arrived, or by their place in a batch.
@@ -27,7 +27,7 @@
 - An attempt that still has time left counts as far as it has got, so it's among the `dropped` until it goes on.
 - Of a person's attempts that went equally far, the delays come from the one that started first, using the earliest event for each step.
 - The median of an even number of delays is halfway between the middle two. It's rounded down to a millisecond, and left out if nobody reached the step.
-- An event's `id` belongs to the name of the token that posted it. Keep an application's name when its token is replaced, or its retries will be saved as new events.
+- An application is the name of its token. One that's renamed starts with no `id` used up, but its retries are still repeats.
 - All applications share the same visitors and accounts, and all analysts the same funnels.
 - A visitor and an account that have the same ID are different people, unless they're linked.
 - Names, IDs and texts are compared exactly, including their case. Numbers are compared by exact value, so 1 is 1.0, and neither is "1".

@@ -33,7 +33,7 @@ The last of those prints:
 ## The API
 | Route | Who | What it does |
 |-|-|-|
-| `POST /events` | application | Saves a whole batch or none of it, and says how many events were `added` and `repeated`. A different event under a used `id` gets 409 |
+| `POST /events` | application | Saves a whole batch or none of it, and says how many events were `added` and `repeated`. A new event under an `id` that its application has used gets 409 |
 | `POST /links` | application | Gives a visitor's events, past and future, to an account. It's 201, or 200 for a repeat, or 409 if another account has that visitor |
 | `POST /funnels` | analyst | Saves a funnel, and returns its `id` |
 | `GET`, `PUT`, `DELETE /funnels/:id` | analyst | Shows, replaces or removes a funnel |
@@ -45,6 +45,10 @@ The last of those prints:
 Both results take `from` and `through`, which are optional days in UTC. They count the attempts that started on those days, whenever they ended. An error is JSON, with an `error` code, a `message` and often a `field`.
 
 **An event** has an `id`, a `name`, an RFC 3339 `time`, and either a `visitor` or an `account`. Its optional `properties` are texts, numbers and booleans.
+
+**A repeat** has the same `id`, name, time, visitor or account, and properties as an event that any application has saved. It counts as `repeated`, saves nothing, and doesn't use up its `id` for the application that repeated it. Any other event gets 409 if its own application has saved one under that `id`. Otherwise it's added, even if another application uses that `id`.
+- Copies that differ in any of those parts are separate events, and can satisfy two steps. That's so even if one names a visitor and the other the account that claimed them. So to send one event from both a browser and a server, give both copies the same parts.
+- Earlier releases saved a copy for each application that sent an event. A data folder that holds such copies still opens, and they go on counting as separate events.
 
 **A filter** has a `property` and an `op`, and an event has to pass all of a step's or a disqualifier's filters.
 
@@ -59,6 +63,8 @@ Both results take `from` and `through`, which are optional days in UTC. They cou
 **An attempt** starts at any event that matches the first step. Each further step needs a later event, within the time limit of that start. If a disqualifying event comes before the attempt is complete or out of time, the attempt counts for nothing. A person counts by the valid attempt that went furthest. NOTES.md has the finer points.
 
 **Limits.** A batch has up to 1,000 events in 1 MiB, and any other body 64 KiB. A funnel has up to 20 steps and 20 disqualifiers, each with up to 20 filters. A name or an ID has up to 256 bytes. Events and links are kept on disk. A result is worked out on each request, and one for a million people took about 4 seconds and 300 MB. A `one_of` list's length adds nothing to that, but each filter does, and so does each digit of a number that's compared. With all 800 filters, or a number of 60,000 digits, it took about 75 seconds. One that needs over 2 minutes or 2 GiB fails, so ask for fewer days.
+
+Posting 100,000 events took about a second, whether or not they shared a name and a time. An event is compared with the others that have its `id`, so it took nearly twice as long when 10 applications used all the same ids, names and times, and 13 times as long when 200 did. The first start on a folder from an earlier release rebuilds an index, which took under 2 seconds for a million events.
 
 ## What's proved, and what's tested
 **Proved of the totals and the report,** for any funnel, period, stored events and links. src/meaning.stet defines the terms.
@@ -79,12 +85,13 @@ Those proofs stop at the value that a handler replies with. They take as given w
 
 All of the proofs assume that Stet's store and libraries work as documented.
 
-**Checked on every write, and tested:** an application never has two events with one `id`, so an event that it sends twice is saved once.
+**Checked on every write, and tested:** an application never has two events with one `id`.
 
 **Only tested:**
 - Matching an event against filters, the days of a period, reading times with offsets, and the JSON of requests and replies. Tests compare whole replies with a plain model, on generated funnels, events and links, and try times a microsecond to each side of a limit.
 - That a `one_of` list passes just its own values, however a number is written, and that a long list or text in a filter doesn't slow a result.
-- That a batch's events are all recorded, in its order, and that a repeat is told from a different event under the same `id`.
+- That a batch's events are all recorded, in its order.
+- That an event is saved just once, whichever applications send it, in any order or at once, and that a repeat is told from a different event under the same `id`. Tests compare the replies to generated batches from three applications with a plain model.
 - That links and funnels are saved as they were posted.
 - Which routes each role may call, and that a viewer changes nothing.
 - That the list of funnels, headers and other refusals tell a viewer nothing more. A test calls every route under two histories that differ in IDs, properties, filters, links and delays, and compares the replies.

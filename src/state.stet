@@ -14,8 +14,10 @@ pub data Event { sender: Text, id: Name, person: Person, properties: Properties 
 pub data EventIndexes { sent_as: store.Index<(Text, Text)> }
 
 EventIndexes is store.Indexes<EventKey, Event> {
-  // A second copy of an event could satisfy a second step, so the store refuses one.
-  fn add_keys(edit self, _key: EventKey, row: Event) { @sent_as.add_unique((row.sender, row.id)) }
+  // An application has one event for each id. The id comes first, so that a repeat can be looked
+  // for among all applications' events. A folder from an earlier release may have two applications'
+  // copies of one event, so an index that refused those would keep it from opening.
+  fn add_keys(edit self, _key: EventKey, row: Event) { @sent_as.add_unique((row.id, row.sender)) }
 }
 
 pub type State {

@@ -24,6 +24,16 @@ test "an event is never changed or removed" {
   expect not allows(state => state.events.remove(first_key))
 }
 
+// A folder from an earlier release may hold such a pair, and wouldn't open if they were in
+// conflict.
+test "the store allows two applications' copies of an event, but not one application's" {
+  var state = State {}
+  state.events.insert(first_key, visit_by("v1"))
+  second_key: EventKey = ("visit", Moment.epoch(), 1)
+  expect not state.events.has_conflict(second_key, Event { ..visit_by("v1"), sender: "phone" })
+  expect state.events.has_conflict(second_key, visit_by("v1"))
+}
+
 test "a link is never changed or removed" {
   expect allows(state => state.links.insert("v2", "ann"))
   expect not allows(state => state.links.put("v1", "bo"))

@@ -59,7 +59,21 @@ spec fn PostedEvent.is_by(self, person: Person) -> Bool {
   }
 }
 
-// Returns false if the sender has already posted this event.
+// Whether any application has saved this event. It looks among those that have the same id, since
+// each application has at most one of them, while any number may share a name and a time.
+fn is_repeat(state: State, name: Str, time: Moment, row: Event) -> Bool {
+  for key in state.events.all_by(it => it.sent_as).under(row.id).keys() {
+    if key.0 != name or key.1 != time { continue }
+    saved = state.events.get(key) else panic("an index has only the keys of stored rows")
+    if saved.person == row.person and same_properties(saved.properties, row.properties) {
+      return true
+    }
+  }
+
+  false
+}
+
+// Returns false if any application has already saved this event.
 fn record(edit state: State, sender: Str, posted: PostedEvent) -> Bool {
   claim keeps_events(old state, state)
   claim if (old state).numbers_each_event() { state.numbers_each_event() }
@@ -94,10 +108,8 @@ fn record(edit state: State, sender: Str, posted: PostedEvent) -> Bool {
     properties: posted.known_properties(),
   }
 
-  if state.events.find(it => it.sent_as, (sender, posted.id)) is some(((name, time, _), saved)) {
-    is_repeat = (name, time, saved.person) == (posted.name, posted.time, row.person)
-      and same_properties(saved.properties, row.properties)
-    if is_repeat { return false }
+  if is_repeat(state, posted.name, posted.time, row) { return false }
+  if state.events.find(it => it.sent_as, (posted.id, sender)) is not none {
     fail error.conflict("has the id of a different event", code: "id_reused")
   }
 

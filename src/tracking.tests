@@ -48,8 +48,16 @@ test "a repeat may have another offset, but not be a microsecond later" {
 test "each application has its own event ids" {
   with_server(() => {
     for sender in ["web", "phone"] {
-      expect post_events([visit("1")], sender).int_at("added") == 1
+      own = event_json("1", "visit", "visitor on {sender}", 0)
+      expect post_events([own], sender).int_at("added") == 1
     }
+  })
+}
+
+test "an id that starts another isn't the same id" {
+  with_server(() => {
+    expect post_events([visit("10"), visit(`1\u0000`), visit(`1\u0000web`)]).int_at("added") == 3
+    expect post_events([visit("1")], "phone").int_at("added") == 1
   })
 }
 

@@ -16,7 +16,7 @@ START = datetime.datetime(2027, 1, 1, tzinfo=datetime.timezone.utc)
 SETTINGS = {
     **os.environ,
     "DATA": "data",
-    "APPLICATION_TOKENS": "web:web-token-0123456789",
+    "APPLICATION_TOKENS": "web:web-token-0123456789,phone:phone-token-0123456789",
     "ANALYST_TOKENS": "ana:ana-token-0123456789",
     "VIEWER_TOKENS": "vic:vic-token-0123456789",
 }
@@ -45,10 +45,13 @@ def event(name, kind, who, second, **properties):
     return {"id": f"{name}/{who}/{second}", "name": name, kind: who, "time": moment, "properties": properties}
 
 
-def post_all(events):
+def post_all(events, sender="web", counted_as="added"):
+    """Returns the seconds that it took."""
+    began = time.monotonic()
     for at in range(0, len(events), 1000):
         batch = events[at:at + 1000]
-        assert call("web", "POST", "/events", {"events": batch})["added"] == len(batch)
+        assert call(sender, "POST", "/events", {"events": batch})[counted_as] == len(batch)
+    return time.monotonic() - began
 
 
 def add_funnel(steps, seconds, disqualifiers=()):
@@ -70,9 +73,7 @@ def many_people():
     events = [event("visit", "visitor", f"v{n}", n, page="/pricing") for n in range(PEOPLE)]
     events += [event("form", "visitor", f"v{n}", n + 30) for n in range(0, PEOPLE, 2)]
     events += [event("done", "account", f"a{n}", n + 90) for n in range(0, PEOPLE, 20)]
-    began = time.monotonic()
-    post_all(events)
-    print(f"{len(events)} events: {time.monotonic() - began:.2f} s")
+    print(f"{len(events)} events: {post_all(events):.2f} s")
     links = [{"visitor": f"v{n}", "account": f"a{n}"} for n in range(0, PEOPLE, 20)]
     with ThreadPoolExecutor(16) as pool:
         list(pool.map(lambda link: call("web", "POST", "/links", link, 201), links))
@@ -90,10 +91,21 @@ def one_busy_person():
 def largest_bodies():
     wide = event("wide", "visitor", "w" * 200, 0, **{f"p{n}": n for n in range(69_000)})
     post_all([wide])
-    assert call("web", "POST", "/events", {"events": [wide]})["repeated"] == 1
+    for sender in ["web", "phone"]:
+        post_all([wide], sender, "repeated")
     post_all([event("long", "visitor", "w", n, text="x" * 900) for n in range(1000)])
     choices = {"property": "p68999", "op": "one_of", "values": list(range(59_000, 69_000))}
     check_counts(add_funnel([{"event": "wide", "filters": [choices]}], 1), [1])
+
+
+def events_that_share_a_name_and_a_time():
+    """They're as quick to post as those that don't, whether they're new, repeats or share an id."""
+    plain = post_all([event("tick", "visitor", "t", n, n=n) for n in range(100_000)])
+    same = [{**event("tock", "visitor", "t", 0, n=n), "id": f"{n}"} for n in range(100_000)]
+    others = [{**each, "visitor": "u"} for each in same]
+    for events, sender, counted_as in [(same, "web", "added"), (same, "phone", "repeated"), (others, "phone", "added")]:
+        took = post_all(events, sender, counted_as)
+        assert took < 4 * plain + 1, f"{took:.2f} s for {sender}'s {counted_as}, and {plain:.2f} s at different times"
 
 
 def seconds_for(path, people):
@@ -160,6 +172,7 @@ try:
     assert [step["median_ms_since_previous"] for step in steps[1:]] == [30_000, 60_000], steps
     one_busy_person()
     largest_bodies()
+    events_that_share_a_name_and_a_time()
     long_filters_are_as_quick_as_none()
     a_long_list_of_customers()
 finally:
