@@ -80,7 +80,7 @@ Those proofs stop at the value that a handler replies with. They take as given w
 
 **Proved of what's saved:**
 - No route changes or removes a saved event or link. This is also checked on every write.
-- When an event is recorded, it's saved with the name, time, person, ID and properties that were posted. It's only passed over as a repeat if that person already has one with its name and time.
+- When an event is recorded, it's saved with the name, time, person, ID and properties that were posted. It's only passed over as a repeat if one with the same ID, name, time, person and properties is stored. That takes as given whether two values are equal, as 1 and 1.0 are.
 - No route gives two events the same place in the order of arrival, which the proofs of the results rely on. That's proved from an empty store on, and nothing checks it of a folder that's opened.
 
 All of the proofs assume that Stet's store and libraries work as documented.
@@ -91,7 +91,7 @@ All of the proofs assume that Stet's store and libraries work as documented.
 - Matching an event against filters, the days of a period, reading times with offsets, and the JSON of requests and replies. Tests compare whole replies with a plain model, on generated funnels, events and links, and try times a microsecond to each side of a limit.
 - That a `one_of` list passes just its own values, however a number is written, and that a long list or text in a filter doesn't slow a result.
 - That a batch's events are all recorded, in its order.
-- That an event is saved just once, whichever applications send it, in any order or at once, and that a repeat is told from a different event under the same `id`. Tests compare the replies to generated batches from three applications with a plain model.
+- That an event is saved just once, whichever applications send it, in any order or at once. So is which values are equal, and which events get 409. Tests compare the replies to generated batches from three applications with a plain model.
 - That links and funnels are saved as they were posted.
 - Which routes each role may call, and that a viewer changes nothing.
 - That the list of funnels, headers and other refusals tell a viewer nothing more. A test calls every route under two histories that differ in IDs, properties, filters, links and delays, and compares the replies.

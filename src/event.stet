@@ -53,6 +53,22 @@ pub fn ValueList.has(self, value: Value) -> Bool { @keys.has(value.key()) }
 
 pub type Properties = Map<Name, Value>
 
+// A property is missing from both events, or has equal values in them.
+pub spec fn is_same_value(a: Value?, b: Value?) -> Bool {
+  if a is some(one) and b is some(other) { one.equals(other) } else { a is none and b is none }
+}
+
 pub fn same_properties(a: Properties, b: Properties) -> Bool {
+  claim result == every name: Name { is_same_value(a.get(name), b.get(name)) }
+
+  // If the sizes match and b has all of a's names, it has no others.
+  proof if every name in a.keys() { b.keys().has(name) } {
+    pigeonhole(a.keys(), name => name, b.keys())
+  }
+
+  proof if every name in b.keys() { a.keys().has(name) } {
+    pigeonhole(b.keys(), name => name, a.keys())
+  }
+
   a.size == b.size and a.all((name, value) => b.get(name) is some(other) and value.equals(other))
 }

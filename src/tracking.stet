@@ -4,7 +4,7 @@ import json { Json }
 import server/http { Request, Response }
 import server/verbs { Verbs }
 import ./access { Application }
-import ./event { Name, Person, Properties, Value, same_properties }
+import ./event { Name, Person, Properties, Value, is_same_value, same_properties }
 import ./state { database, Event, EventKey, State }
 
 pub fn add_routes(edit router: http.Router<Text>) {
@@ -36,6 +36,8 @@ fn PostedEvent.person(self) -> Person {
 
 // A property that's null is the same as one that wasn't sent.
 fn PostedEvent.known_properties(self) -> Properties {
+  claim every name: Name { identical(result.get(name), @properties.get(name) else none) }
+
   var known = Map<Name, Value>()
   for name, value in @properties {
     if value is some(given) { known[name] = given }
@@ -62,12 +64,23 @@ spec fn PostedEvent.is_by(self, person: Person) -> Bool {
 // Whether any application has saved this event. It looks among those that have the same id, since
 // each application has at most one of them, while any number may share a name and a time.
 fn is_repeat(state: State, name: Str, time: Moment, row: Event) -> Bool {
+  claim if result {
+    any arrival: Int {
+      state.events.row((name, time, arrival)) is some(saved)
+        and (saved.id, saved.person) == (row.id, row.person)
+        and every property: Name {
+          is_same_value(saved.properties.get(property), row.properties.get(property))
+        }
+    }
+  }
+
   for key in state.events.all_by(it => it.sent_as).under(row.id).keys() {
     if key.0 != name or key.1 != time { continue }
     saved = state.events.get(key) else panic("an index has only the keys of stored rows")
-    if saved.person == row.person and same_properties(saved.properties, row.properties) {
-      return true
-    }
+
+    // The id is compared again since a proof doesn't know which rows an index on disk gives.
+    if (saved.id, saved.person) != (row.id, row.person) { continue }
+    if same_properties(saved.properties, row.properties) { return true }
   }
 
   false
@@ -93,11 +106,15 @@ fn record(edit state: State, sender: Str, posted: PostedEvent) -> Bool {
     identical(state, old state)
   }
 
-  // An event is only passed over if that person already has one with its name and time.
+  // An event is only passed over if one with its id, name, time, person and properties is stored.
   claim if succeeds and not result {
     any arrival: Int {
       state.events.row((posted.name, posted.time, arrival)) is some(saved)
+        and saved.id == posted.id
         and posted.is_by(saved.person)
+        and every name: Name {
+          is_same_value(saved.properties.get(name), posted.properties.get(name) else none)
+        }
     }
   }
 
