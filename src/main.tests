@@ -134,3 +134,30 @@ test "a viewer can't tell apart two histories that have the same totals" {
     ])
   })
 }
+
+test "a misspelt query is refused, after the caller's token and role" {
+  with_server(() => {
+    path = add_funnel(one_step)
+    _ = post_events([event_json("1", "visit", "visitor v1", 3 * 86_400)])
+    for (caller, target, name) in [
+      ("vic", "{path}/totals?to=2020-01-01", "to"),
+      ("ana", "{path}/report?from=2027-01-04&Through=2027-01-04", "Through"),
+      ("vic", "{path}/totals?cursor", "cursor"),
+      ("vic", "/funnels?from=2027-01-04", "from"),
+    ] {
+      reply = client(caller).get(target)
+      expect reply.status() == 400
+      expect reply.text_at("error") == "unknown_name" and reply.text_at("field") == name
+      expect anonymous().get(target).status() == 401 and client("web").get(target).status() == 403
+    }
+
+    expect client("vic").get("{path}/report?to=2020-01-01").status() == 403
+    totals = client("vic").get("{path}/totals?from=2027-01-04&through=2027-01-04")
+    expect totals.int_at("steps.0.people") == 1
+
+    // The other routes ignore a query.
+    expect anonymous().get("/healthz?probe=1").status() == 200
+    expect analyst().get("{path}?probe=1").status() == 200
+    expect client("web").post("/events?probe=1", `{"events":[]}`).status() == 200
+  })
+}

@@ -133,7 +133,7 @@ test "an event that two applications send satisfies one step, and a different on
     expect post_events([submit("e2", "v2", `{"n":1.0}`)], "phone").body == repeated
     expect counts(path) == [2, 1]
     expect post_events([submit("e2", "v2", `{"n":"1"}`)], "phone").body == added
-    expect counts(path) == [2, 2]
+    expect counts(path) == [2, 2] and counts(path, "?from=2027-01-04&through=2027-01-04") == [2, 2]
   })
 }
 
