@@ -161,3 +161,62 @@ test "a misspelt query is refused, after the caller's token and role" {
     expect client("web").post("/events?probe=1", `{"events":[]}`).status() == 200
   })
 }
+
+// One part of a query. Its name is one that some route takes, a slip in one of those, or any text.
+data QueryPart { name: QueryName, value: QueryValue, is_escaped: Bool }
+
+type QueryName =
+  | right(Taken)
+  | capitals(Taken)
+  | cut_short(Taken)
+  | longer(Taken, Text)
+  | other(Text)
+
+type Taken = from | through | cursor
+
+table QueryValue | written: Str {
+  missing        | ""
+  empty          | "="
+  day            | "=2027-01-04"
+  wrong          | "=a=b?c"
+}
+
+fn QueryName.text(self) -> Text {
+  match self {
+    :right(taken) => taken.name
+    :capitals(taken) => taken.name.upper_ascii()
+    :cut_short(taken) => taken.name.first_bytes(3)
+    :longer(taken, ending) => taken.name + ending
+    :other(text) => text
+  }
+}
+
+fn QueryPart.written(self) -> Text {
+  name = @name.text()
+  escaped = name.bytes.map(byte => "%{Int(byte).hex(2)}").join("")
+  "{if @is_escaped { escaped } else { name.percent_encode() }}{@value.written}"
+}
+
+test "a query is refused for a name just when its route doesn't take that name" (
+  parts: List<QueryPart>,
+) {
+  with_server(() => {
+    path = add_funnel(one_step)
+    query = parts.map(part => part.written()).join("&")
+    names = parts.filter(part => part.written() != "").map(part => part.name.text())
+    for (route, taken) in [
+      ("{path}/totals", "from through"),
+      ("{path}/report", "from through"),
+      ("/funnels", "cursor"),
+    ] {
+      unknown = names.filter(name => not taken.words().has(name))
+      reply = analyst().get("{route}?{query}")
+      if unknown.is_empty() {
+        expect reply.status() is 200 | 400 and not reply.contains("unknown_name")
+      } else {
+        expect reply.status() == 400 and reply.text_at("error") == "unknown_name"
+        expect unknown.has(reply.text_at("field"))
+      }
+    }
+  })
+}
