@@ -4,7 +4,6 @@
 - **Does a disqualified attempt keep the steps that it had already reached?** We took it that it doesn't. It counts for nothing, not even the first step, though the person's other attempts still count.
 - **Are typical delays among "the totals" that a viewer may see?** We took it that they aren't, since the median of a small group is one person's own timing. A viewer gets the counts alone.
 - **What if two accounts claim one visitor, as on a shared computer?** The first claim stands for good, and the second is refused. An application should start a new visitor ID when someone signs out. If it doesn't, the second person's visits count for the first account, and their own signup is missed.
-- **Should a query name that we don't know be refused?** It's ignored, so `?to=` in place of `?through=` gives totals with no end date. The alternative is a 400, as for a misspelt field in a body.
 - **May a viewer learn something from how long the totals take?** We took it that they may. The time shows roughly how many events have the steps' names, even those that the filters leave out.
 - **Should a token's use of the processor be limited?** It isn't, beyond the limits on each request. Anyone who can read a slow funnel can ask for it again and again.
 
@@ -17,6 +16,7 @@
 6. An event or a link that was acknowledged is never lost or changed, so a visitor's activity never moves from one account to another.
 7. A viewer token sees only the totals, and changes nothing.
 8. A different event is never passed over as a repeat, whichever `id` it has.
+9. A result is never given for a query that was partly misspelt.
 
 ## Other rules that a user would notice
 - Events are ordered by their own `time`, to the microsecond, and those with the same time by when they arrived, or by their place in a batch.
@@ -33,5 +33,6 @@
 - Names, IDs and texts are compared exactly, including their case. Numbers are compared by exact value, so 1 is 1.0, and neither is "1".
 - A property that's null is the same as one that's missing. A missing property passes only `not_equals` and `is_not_set`.
 - A viewer sees funnels' names and their steps' event names, but not their filters. Small counts aren't hidden.
+- An unknown query name is refused ahead of a bad value or an unknown funnel. So is a value with no name, as in `?=x`, whose error has no `field`.
 - The server won't start if one token is listed for two roles.
 - Events and links are kept for good. There's no expiry, and no way to erase a person.

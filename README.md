@@ -44,6 +44,8 @@ The last of those prints:
 
 Both results take `from` and `through`, which are optional days in UTC. They count the attempts that started on those days, whenever they ended. An error is JSON, with an `error` code, a `message` and often a `field`.
 
+Both results and the list of funnels refuse any query name that they don't take, with or without a value, and case matters. The reply is 400, with the `error` `unknown_name` and one such name as its `field`. A 401 or a 403 comes first. The other routes ignore a query.
+
 **An event** has an `id`, a `name`, an RFC 3339 `time`, and either a `visitor` or an `account`. Its optional `properties` are texts, numbers and booleans.
 
 **A repeat** has the same `id`, name, time, visitor or account, and properties as an event that any application has saved. It counts as `repeated`, saves nothing, and doesn't use up its `id` for the application that repeated it. Any other event gets 409 if its own application has saved one under that `id`. Otherwise it's added, even if another application uses that `id`.
@@ -92,6 +94,7 @@ All of the proofs assume that Stet's store and libraries work as documented.
 - That a `one_of` list passes just its own values, however a number is written, and that a long list or text in a filter doesn't slow a result.
 - That a batch's events are all recorded, in its order.
 - That an event is saved just once, whichever applications send it, in any order or at once. So is which values are equal, and which events get 409. Tests compare the replies to generated batches from three applications with a plain model.
+- That a query with an unknown name is refused, on generated queries.
 - That links and funnels are saved as they were posted.
 - Which routes each role may call, and that a viewer changes nothing.
 - That the list of funnels, headers and other refusals tell a viewer nothing more. A test calls every route under two histories that differ in IDs, properties, filters, links and delays, and compares the replies.

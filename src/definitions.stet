@@ -5,6 +5,7 @@ import server/http { Request, Response }
 import server/verbs { Verbs }
 import ./access { Analyst, Viewer }
 import ./funnel { Funnel }
+import ./query
 import ./state { database }
 
 pub fn add_routes(edit router: http.Router<Text>) {
@@ -24,7 +25,8 @@ data Listed { id: Text, name: Text }
 data Listing { funnels: List<Listed>, next: Text? }
 Listing is Json { writes_null = true }
 
-fn list(_: Viewer, request: Request, wanted: Wanted) -> Listing {
+fn list(_: Viewer, request: Request, asked: http.Later<Wanted>) -> Listing {
+  wanted = query.read_strictly(request, asked)
   database.read(request, state => {
     page = state.funnels.all().page(wanted.cursor, 100, (id, row) => Listed { id, name: row.name })
     Listing { funnels: page.items, next: page.next }

@@ -1,3 +1,4 @@
+import json
 import server/access_test { Customer }
 import server/request_search
 import server/scenarios { Reply, anonymous }
@@ -131,6 +132,7 @@ test "a viewer can't tell apart two histories that have the same totals" {
       "{path}/totals?from=2027-01-02",
       "{path}/totals?from=2027-01-02&through=2027-01-01",
       "{path}/totals?from=2027-01-01T01:00:00Z",
+      "{path}/totals?to=2027-01-01",
     ])
   })
 }
@@ -144,6 +146,8 @@ test "a misspelt query is refused, after the caller's token and role" {
       ("ana", "{path}/report?from=2027-01-04&Through=2027-01-04", "Through"),
       ("vic", "{path}/totals?cursor", "cursor"),
       ("vic", "/funnels?from=2027-01-04", "from"),
+      ("vic", "{path}/totals?from=yesterday&to=", "to"),
+      ("vic", "/funnels/unknown/totals?to", "to"),
     ] {
       reply = client(caller).get(target)
       expect reply.status() == 400
@@ -151,6 +155,7 @@ test "a misspelt query is refused, after the caller's token and role" {
       expect anonymous().get(target).status() == 401 and client("web").get(target).status() == 403
     }
 
+    expect client("vic").get("{path}/totals?=2020-01-01").text_at("error") == "unknown_name"
     expect client("vic").get("{path}/report?to=2020-01-01").status() == 403
     totals = client("vic").get("{path}/totals?from=2027-01-04&through=2027-01-04")
     expect totals.int_at("steps.0.people") == 1
@@ -215,7 +220,9 @@ test "a query is refused for a name just when its route doesn't take that name" 
         expect reply.status() is 200 | 400 and not reply.contains("unknown_name")
       } else {
         expect reply.status() == 400 and reply.text_at("error") == "unknown_name"
-        expect unknown.has(reply.text_at("field"))
+
+        // An error leaves out a `field` that's empty.
+        expect unknown.has(json.parse(reply.body).at("field").opt_text() else "")
       }
     }
   })

@@ -9,6 +9,7 @@ import ./access { Analyst, Viewer }
 import ./funnel { Funnel }
 import ./meaning { are_delays, is_progress, is_total }
 import ./progress { Progress }
+import ./query
 import ./state { database, State }
 import ./tally { StepDelays, StepTotal }
 
@@ -53,7 +54,8 @@ fn measure(state: State, id: Str, period: Period) -> (Funnel, Progress) {
 pub data Totals is Json { name: Text, steps: List<StepTotal> }
 
 // The proofs cover `totals_for` and `report_for`, so put any new logic there and not in a handler.
-fn show_totals(_: Viewer, request: Request, id: Str, period: Period) -> Totals {
+fn show_totals(_: Viewer, request: Request, id: Str, asked: http.Later<Period>) -> Totals {
+  period = query.read_strictly(request, asked)
   database.read(request, state => totals_for(state, id, period))
 }
 
@@ -85,7 +87,8 @@ pub fn totals_for(state: State, id: Str, period: Period) -> Totals {
 data StepReport { total: format.Flat<StepTotal>, delays: format.Flat<StepDelays> }
 data Report is Json { name: Text, steps: List<StepReport> }
 
-fn show_report(_: Analyst, request: Request, id: Str, period: Period) -> Report {
+fn show_report(_: Analyst, request: Request, id: Str, asked: http.Later<Period>) -> Report {
+  period = query.read_strictly(request, asked)
   database.read(request, state => report_for(state, id, period))
 }
 
