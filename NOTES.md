@@ -1,11 +1,7 @@
 # Notes
 
 ## Open questions about the spec
-- **Does a disqualified attempt keep the steps that it had already reached?** We took it that it doesn't. It counts for nothing, not even the first step, though the person's other attempts still count.
-- **Are typical delays among "the totals" that a viewer may see?** We took it that they aren't, since the median of a small group is one person's own timing. A viewer gets the counts alone.
-- **What if two accounts claim one visitor, as on a shared computer?** The first claim stands for good, and the second is refused. An application should start a new visitor ID when someone signs out. If it doesn't, the second person's visits count for the first account, and their own signup is missed.
-- **May a viewer learn something from how long the totals take?** We took it that they may. The time shows roughly how many events have the steps' names, even those that the filters leave out.
-- **Should a token's use of the processor be limited?** It isn't, beyond the limits on each request. Anyone who can read a slow funnel can ask for it again and again.
+None.
 
 ## Rules that must always hold
 1. A person counts at most once per step, however many devices, tries or repeated events they have.
@@ -23,16 +19,21 @@
 - A `time` needs a `Z` or an offset, and counts on its day in UTC. Anything finer than a microsecond is dropped.
 - An event may be dated in the past or the future, and counts as soon as it's saved. So a late event or link can change an earlier day's totals.
 - A step that comes exactly at the time limit is in time, and so is a disqualifying event.
+- A disqualified attempt counts toward no step, not even those that it had reached. The person's other attempts still count.
 - An event that matches a disqualifier satisfies no step, not even the first.
 - An attempt that still has time left counts as far as it has got, so it's among the `dropped` until it goes on.
 - Of a person's attempts that went equally far, the delays come from the one that started first, using the earliest event for each step.
 - The median of an even number of delays is halfway between the middle two. It's rounded down to a millisecond, and left out if nobody reached the step.
 - An application is the name of its token. One that's renamed starts with no `id` used up, but its retries are still repeats.
 - All applications share the same visitors and accounts, and all analysts the same funnels.
+- The first claim on a visitor stands for good, and a second account's is refused. So on a shared computer, an application should start a new visitor ID when someone signs out. If it doesn't, the second person's visits count for the first account.
 - A visitor and an account that have the same ID are different people, unless they're linked.
 - Names, IDs and texts are compared exactly, including their case. Numbers are compared by exact value, so 1 is 1.0, and neither is "1".
 - A property that's null is the same as one that's missing. A missing property passes only `not_equals` and `is_not_set`.
-- A viewer sees funnels' names and their steps' event names, but not their filters. Small counts aren't hidden.
+- A viewer sees funnels' names and their steps' event names, but not their filters.
+- Viewers get no delays, and small counts aren't hidden from them.
+- A reply's time may depend on how many events are read, including those that the filters leave out.
+- Tokens have no quota, beyond the limits on each request.
 - An unknown query name is refused ahead of a bad value or an unknown funnel. So is a value with no name, as in `?=x`, whose error has no `field`.
 - The server won't start if one token is listed for two roles.
-- Events and links are kept for good. There's no expiry, and no way to erase a person.
+- Nothing expires or is erased. Events and links are kept for good, and there's no way to erase a person.
