@@ -64,7 +64,7 @@ Both results and the list of funnels refuse any query name that they don't take,
 
 **An attempt** starts at any event that matches the first step. Each further step needs a later event, within the time limit of that start. If a disqualifying event comes before the attempt is complete or out of time, the attempt counts for nothing. A person counts by the valid attempt that went furthest. NOTES.md has the finer points.
 
-**Limits.** A batch has up to 1,000 events in 1 MiB, and any other body 64 KiB. A funnel has up to 20 steps and 20 disqualifiers, each with up to 20 filters. A name or an ID has up to 256 bytes. Events and links are kept on disk. A result is worked out on each request, and one for a million people took about 4 seconds and 300 MB. A `one_of` list's length adds nothing to that, but each filter does, and so does each digit of a number that's compared. With all 800 filters, or a number of 60,000 digits, it took about 75 seconds. One that needs over 2 minutes or 2 GiB fails, so ask for fewer days.
+**Limits.** A batch has up to 1,000 events in 1 MiB, and any other body 64 KiB. A request's address and headers have up to 32 KiB. A funnel has up to 20 steps and 20 disqualifiers, each with up to 20 filters. A name or an ID has up to 256 bytes. Events and links are kept on disk. A result is worked out on each request, and one for a million people took about 4 seconds and 300 MB. A `one_of` list's length adds nothing to that, but each filter does, and so does each digit of a number that's compared. With all 800 filters, or a number of 60,000 digits, it took about 75 seconds. One that needs over 2 minutes or 2 GiB fails, so ask for fewer days.
 
 Posting 100,000 events took about a second, whether or not they shared a name and a time. An event is compared with the others that have its `id`, so it took nearly twice as long when 10 applications used all the same ids, names and times, and 13 times as long when 200 did. The first start on a folder from an earlier release rebuilds an index, which took under 2 seconds for a million events.
 
@@ -93,7 +93,7 @@ All of the proofs assume that Stet's store and libraries work as documented.
 - Matching an event against filters, the days of a period, reading times with offsets, and the JSON of requests and replies. Tests compare whole replies with a plain model, on generated funnels, events and links, and try times a microsecond to each side of a limit.
 - That a `one_of` list passes just its own values, however a number is written, and that a long list or text in a filter doesn't slow a result.
 - That a batch's events are all recorded, in its order.
-- That an event is saved just once, whichever applications send it, in any order or at once. So is which values are equal, and which events get 409. Tests compare the replies to generated batches from three applications with a plain model.
+- That an event is saved just once, whichever applications send it, in any order or at once, which values are equal, and which events get 409. Tests compare the replies to generated batches from three applications with a plain model.
 - That a query with an unknown name is refused, on generated queries.
 - That links and funnels are saved as they were posted.
 - Which routes each role may call, and that a viewer changes nothing.

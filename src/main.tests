@@ -167,6 +167,18 @@ test "a misspelt query is refused, after the caller's token and role" {
   })
 }
 
+test "a very long unknown name is refused by name, or past 32 KiB for its size" {
+  with_server(() => {
+    totals = "{add_funnel(one_step)}/totals"
+    expect analyst().get("{totals}?{"a".repeat(32_000)}").text_at("field") == "a".repeat(32_000)
+    expect analyst().get("{totals}?{"a".repeat(32_768)}").status() == 414
+  })
+}
+
+// These bounds keep a query within the 32 KiB that a request's head may have, even if it's escaped.
+type QueryParts = List<QueryPart> where it.size <= 30
+type Word = Text where it.size <= 300
+
 // One part of a query. Its name is one that some route takes, a slip in one of those, or any text.
 data QueryPart { name: QueryName, value: QueryValue, is_escaped: Bool }
 
@@ -174,8 +186,8 @@ type QueryName =
   | right(Taken)
   | capitals(Taken)
   | cut_short(Taken)
-  | longer(Taken, Text)
-  | other(Text)
+  | longer(Taken, Word)
+  | other(Word)
 
 type Taken = from | through | cursor
 
@@ -203,7 +215,7 @@ fn QueryPart.written(self) -> Text {
 }
 
 test "a query is refused for a name just when its route doesn't take that name" (
-  parts: List<QueryPart>,
+  parts: QueryParts,
 ) {
   with_server(() => {
     path = add_funnel(one_step)
