@@ -13,6 +13,9 @@ None.
 7. A viewer token sees only the totals, and changes nothing.
 8. A different event is never passed over as a repeat, whichever `id` it has.
 9. A result is never given for a query that was partly misspelt.
+10. Each person whom the report counts is in exactly one of a breakdown's groups, or in its `other`. At every step, their `people` and `dropped` add up to the report's.
+11. A step's `pending` is never more than its `dropped`.
+12. A viewer never sees a property's value.
 
 ## Other rules that a user would notice
 - Events are ordered by their own `time`, to the microsecond, and those with the same time by when they arrived, or by their place in a batch.
@@ -35,5 +38,9 @@ None.
 - A reply's time may depend on how many events are read, including those that the filters leave out.
 - Tokens have no quota, beyond the limits on each request.
 - An unknown query name is refused ahead of a bad value or an unknown funnel. So is a value with no name, as in `?=x`, whose error has no `field`.
+- A breakdown's bad query is refused ahead of an unknown funnel, except for a `step` that the funnel lacks and a `from` that's after `through`.
+- A group's number has one spelling, however it was posted, so 1.0 is shown as `1`, and 1E21 as `1e+21`.
+- An attempt that's dated in the future has time left. Someone is `pending` only at the step where they `dropped`, however far their other attempts have got.
+- A group's first day may be just outside the years 0 to 9999, and is then written as in `"-0001-12-27"` or `"+10000-01-01"`.
 - The server won't start if one token is listed for two roles.
 - Nothing expires or is erased. Events and links are kept for good, and there's no way to erase a person.
