@@ -3,12 +3,11 @@
 import ./attempts { Hit, Terms }
 import ./event { Person }
 import ./funnel { Funnel }
-import ./progress { Progress }
+import ./progress { Progress, Standing }
 import ./state { State }
 import ./tally { StepDelays, StepTotal }
 
-// `reached` has everyone who made a valid attempt, with the times of their furthest, and nobody
-// else.
+// `reached` has everyone who made a valid attempt, with where they stand, and nobody else.
 pub spec fn is_progress(
   state: State,
   definition: Funnel,
@@ -18,8 +17,8 @@ pub spec fn is_progress(
 ) -> Bool {
   time_limit = Duration.from_seconds(definition.time_limit_seconds)
   terms = Terms { step_count: definition.steps.size, time_limit, opens, closes }
-  every _, times in reached { not times.is_empty() } and every person: Person {
-    is_furthest(history_of(state, definition, person), terms, reached.get(person) else [])
+  every person: Person {
+    is_standing(history_of(state, definition, person), terms, reached.get(person))
   }
 }
 
@@ -65,30 +64,34 @@ pub spec fn is_during(hit: Hit, terms: Terms, attempt: [Hit]) -> Bool {
     and (attempt.size < terms.step_count or not attempt[attempt.size - 1].is_before(hit))
 }
 
-// `times` says when an attempt reached each step. No other goes further, and none that goes as far
-// gets to a step sooner. So just one list passes this, and it's empty only if there's no attempt.
-pub spec fn is_furthest(history: [Hit], terms: Terms, times: [Moment]) -> Bool {
-  (times.is_empty() or any attempt: List<Hit> {
-    is_attempt(history, terms, attempt) and times == attempt.map(hit => hit.time)
-  })
-    and every other: List<Hit> {
-      if is_attempt(history, terms, other) {
-        other.size < times.size
-          or (other.size == times.size and every step, time in times { time <= other[step].time })
-      }
+// A person has a standing just if they made a valid attempt.
+pub spec fn is_standing(history: [Hit], terms: Terms, standing: Standing?) -> Bool {
+  found = standing else return is_furthest(history, terms, [])
+  is_attempt(history, terms, found.attempt) and is_furthest(history, terms, found.attempt)
+}
+
+// No attempt goes further, and none that goes as far has an earlier event for any step. So just one
+// attempt passes this, and an empty list does only if there's no attempt.
+pub spec fn is_furthest(history: [Hit], terms: Terms, attempt: [Hit]) -> Bool {
+  every other: List<Hit> {
+    if is_attempt(history, terms, other) {
+      other.size < attempt.size
+        or (other.size == attempt.size
+          and every step, hit in attempt { not other[step].is_before(hit) })
     }
+  }
 }
 
 // A step's total counts each person who got at least that far once.
 pub spec fn is_total(definition: Funnel, reached: Progress, step: Size, total: StepTotal) -> Bool {
   step < definition.steps.size
     and total.event == definition.steps[step].event
-    and total.people == reached.count((_, times) => times.size > step)
+    and total.people == reached.count((_, standing) => standing.attempt.size > step)
     and total.dropped
       == if step == 0 {
         0
       } else {
-        reached.count((_, times) => times.size > step - 1) - total.people
+        reached.count((_, standing) => standing.attempt.size > step - 1) - total.people
       }
 }
 
@@ -102,8 +105,12 @@ pub spec fn are_delays(reached: Progress, step: Size, delays: StepDelays) -> Boo
 // How long each person who reached the later step took to get there from the earlier one.
 pub spec fn spans(reached: Progress, earlier: Int, later: Int) -> [Duration] {
   reached.entry_list().filter_map(entry => {
-    times = entry.value
-    if 0 <= earlier <= later < times.size { times[later] - times[earlier] } else { none }
+    attempt = entry.value.attempt
+    if 0 <= earlier <= later < attempt.size {
+      attempt[later].time - attempt[earlier].time
+    } else {
+      none
+    }
   })
 }
 

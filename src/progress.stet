@@ -5,11 +5,15 @@ import server/store
 import ./attempts { Hit, Terms }
 import ./event { Person }
 import ./funnel { Funnel }
-import ./meaning { history_of, is_attempt, is_furthest, is_progress, owner }
+import ./meaning { history_of, is_attempt, is_furthest, is_progress, is_standing, owner }
 import ./state { Event, EventKey, State }
 
-// When each person's furthest valid attempt reached each step. It has nobody who reached none.
-pub type Progress = Map<Person, List<Moment>>
+// Where one person stands. `attempt` is their furthest valid one, as the event for each step that
+// it reached.
+pub data Standing { attempt: List<Hit> }
+
+// It has nobody who reached no step.
+pub type Progress = Map<Person, Standing>
 
 // Counts the attempts that started at `opens` or later, and before `closes`.
 pub fn in_funnel(state: State, definition: Funnel, opens: Moment, closes: Moment) -> Progress {
@@ -163,12 +167,12 @@ fn identify(state: State, person: Person) -> Person {
 }
 
 fn of_each(take people: Histories, terms: Terms) -> Progress {
-  claim every person, times in result { (old people).has(person) and not times.is_empty() }
+  claim every person, _ in result { (old people).has(person) }
   claim every person, hits in old people {
-    if has_no_repeat(hits) { is_furthest(hits, terms, result.get(person) else []) }
+    if has_no_repeat(hits) { is_standing(hits, terms, result.get(person)) }
   }
 
-  var progress = Map<Person, List<Moment>>()
+  var progress = Progress()
   spec var done = 0
   spec all = people.entry_list()
   for person, hits in take people {
@@ -177,29 +181,32 @@ fn of_each(take people: Histories, terms: Terms) -> Progress {
     // Everyone so far has their furthest attempt.
     invariant every at in 0..done {
       if has_no_repeat(all[at].value) {
-        is_furthest(all[at].value, terms, progress.get(all[at].key) else [])
+        is_standing(all[at].value, terms, progress.get(all[at].key))
       }
     }
 
     prove all[done].key == person and all[done].value == hits
     spec done += 1
-    times = step_times(hits, terms)
-    if not times.is_empty() { progress[person] = times }
+    standing = standing_of(hits, terms) else continue
+    progress[person] = standing
   }
 
   progress
 }
 
-fn step_times(take hits: List<Hit>, terms: Terms) -> List<Moment> {
-  claim if has_no_repeat(old hits) { is_furthest(old hits, terms, result) }
+fn standing_of(take hits: List<Hit>, terms: Terms) -> Standing? {
+  claim if has_no_repeat(old hits) { is_standing(old hits, terms, result) }
 
   // No delay is negative, or longer than the time limit.
-  claim every later in 0..result.size {
-    every earlier in 0..later { 0s <= result[later] - result[earlier] <= terms.time_limit }
+  claim if result is some(Standing { attempt, .. }) {
+    every later, hit in attempt {
+      every earlier in 0..later { 0s <= hit.time - attempt[earlier].time <= terms.time_limit }
+    }
   }
 
   timeline = attempts.timeline_of(hits)
   picks = attempts.furthest(timeline, terms)
   proof if has_no_repeat(old hits) { positions_give_furthest(old hits, timeline, terms, picks) }
-  picks.map(at => timeline[at].time)
+  if picks.is_empty() { return none }
+  Standing { attempt: picks.map(at => timeline[at]) }
 }

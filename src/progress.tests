@@ -60,7 +60,8 @@ test "progress agrees with a plain model, whatever the links and the order of ar
 
   funnel = json.decode<Funnel>(definition)
   found = in_funnel(state, funnel, Moment.from_seconds(opens), Moment.from_seconds(closes))
-  expect Map.of_pairs(found.map((person, times) => (person, Int(times.size)))) == expected
+  expect Map.of_pairs(found.map((person, standing) => (person, Int(standing.attempt.size))))
+    == expected
 }
 
 fn stored(case: model.Case) -> State {
@@ -92,7 +93,7 @@ test "in any funnel, each person's times are those of the model's furthest attem
     funnel = json.decode<Funnel>(case.funnel_json())
     (opens, closes) = (model.midnight - 1s * rng.below(8), model.midnight + 1s * rng.below(8))
     found = in_funnel(stored(case), funnel, opens, closes)
-    expect Map.of_pairs(found.map((person, times) => (label(person), times)))
-      == case.progress(opens, closes)
+    times = found.map((person, standing) => (label(person), standing.attempt.map(hit => hit.time)))
+    expect Map.of_pairs(times) == case.progress(opens, closes)
   }
 }

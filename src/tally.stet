@@ -19,8 +19,12 @@ pub fn totals(definition: Funnel, reached: Progress) -> List<StepTotal> {
 
   List.filled_by(definition.steps.size, step => StepTotal {
     event: definition.steps[step].event,
-    people: reached.count((_, times) => times.size > step),
-    dropped: if step == 0 { 0 } else { reached.count((_, times) => times.size == step) },
+    people: reached.count((_, standing) => standing.attempt.size > step),
+    dropped: if step == 0 {
+      0
+    } else {
+      reached.count((_, standing) => standing.attempt.size == step)
+    },
   })
 }
 
@@ -42,7 +46,9 @@ fn delays_between(earlier: Size, later: Size, reached: Progress) -> List<Duratio
   require earlier <= later
   claim result == spans(reached, earlier, later)
 
-  reached.filter_map((_, times) => (try times.get(later)) - times[earlier])
+  reached.filter_map((_, standing) => {
+    (try standing.attempt.get(later)).time - standing.attempt[earlier].time
+  })
 }
 
 // If there are two in the middle, this is halfway between them.

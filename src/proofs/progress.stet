@@ -48,14 +48,15 @@ proof fn positions_give_furthest(hits: [Hit], timeline: [Hit], terms: Terms, pic
     if attempts.is_valid(timeline, terms, other) { attempts.is_as_good(picks, other) }
   }
 
-  claim is_furthest(hits, terms, picks.map(at => timeline[at].time))
+  claim picks.is_empty() or is_attempt(hits, terms, picks.map(at => timeline[at]))
+  claim is_furthest(hits, terms, picks.map(at => timeline[at]))
 
   if not picks.is_empty() { positions_are_attempt(hits, timeline, terms, picks) }
   prove every other: List<Hit> {
     if is_attempt(hits, terms, other) {
       other.size < picks.size
         or (other.size == picks.size
-          and every step, at in picks { timeline[at].time <= other[step].time })
+          and every step, at in picks { not other[step].is_before(timeline[at]) })
     }
   } by {
     attempt_has_positions(hits, timeline, terms, other)
@@ -144,13 +145,13 @@ proof fn unseen_arrival_is_new(
 }
 
 // An event that's out of reach of the period can't be part of an attempt, or disqualify one.
-proof fn only_reach_matters(hits: [Hit], history: [Hit], terms: Terms, times: [Moment]) {
+proof fn only_reach_matters(hits: [Hit], history: [Hit], terms: Terms, standing: Standing?) {
   require every hit: Hit {
     hits.has(hit) == (history.has(hit) and is_in_reach(hit.time, terms))
   }
 
-  require is_furthest(hits, terms, times)
-  claim is_furthest(history, terms, times)
+  require is_standing(hits, terms, standing)
+  claim is_standing(history, terms, standing)
 }
 
 // The furthest attempts among the events that were read are the furthest among all that are stored.
@@ -172,16 +173,11 @@ proof fn furthest_among_stored(
   }
 
   require every person, _ in reached { joined.has(person) }
-  require every person, hits in joined { is_furthest(hits, terms, reached.get(person) else []) }
+  require every person, hits in joined { is_standing(hits, terms, reached.get(person)) }
   claim every person: Person {
-    is_furthest(history_of(state, definition, person), terms, reached.get(person) else [])
+    is_standing(history_of(state, definition, person), terms, reached.get(person))
   } by {
     spec own = joined.get(person) else []
-    only_reach_matters(
-      own,
-      history_of(state, definition, person),
-      terms,
-      reached.get(person) else [],
-    )
+    only_reach_matters(own, history_of(state, definition, person), terms, reached.get(person))
   }
 }
