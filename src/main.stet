@@ -8,6 +8,7 @@ import server/http
 import server/saved_state
 import server/saved_state_disk
 import ./access
+import ./breakdown
 import ./definitions
 import ./privacy
 import ./reports
@@ -18,6 +19,7 @@ fn add_routes(edit router: http.Router<Text>) {
   tracking.add_routes(edit router)
   definitions.add_routes(edit router)
   reports.add_routes(edit router)
+  breakdown.add_routes(edit router)
   router.health("/healthz", () => true)
 }
 

@@ -15,6 +15,7 @@ test "each route admits just the roles that it's for" {
   with_server(() => {
     path = add_funnel(one_step)
     (totals, report) = ("{path}/totals", "{path}/report")
+    by_day = "{path}/breakdown?every=day"
     for (method, target, body, allowed) in [
       ("POST", "/events", `{"events":[]}`, "web"),
       ("POST", "/links", `{"visitor":"v1","account":"ann"}`, "web"),
@@ -23,6 +24,7 @@ test "each route admits just the roles that it's for" {
       ("GET", path[..], "", "ana"),
       ("GET", totals[..], "", "ana vic"),
       ("GET", report[..], "", "ana"),
+      ("GET", by_day[..], "", "ana"),
       ("PUT", path[..], one_step, "ana"),
       ("DELETE", path[..], "", "ana"),
     ] {

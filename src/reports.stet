@@ -13,9 +13,11 @@ import ./query
 import ./state { database, State }
 import ./tally { StepDelays, StepTotal }
 
+// A result holds every matching event of its period in memory, and may read millions of them.
+pub const limits = http.Options { memory: 2 << 30, time_limit: 2m }
+
 pub fn add_routes(edit router: http.Router<Text>) {
-  // A report holds every matching event of its period in memory, and may read millions of them.
-  router.with(http.Options { memory: 2 << 30, time_limit: 2m }, group => {
+  router.with(limits, group => {
     group.read("GET /funnels/:id/totals", show_totals)
     group.read("GET /funnels/:id/report", show_report)
   })
@@ -38,7 +40,7 @@ spec fn can_answer(state: State, id: Str, period: Period) -> Bool {
 }
 
 // Fails with 404 if there's no such funnel.
-fn measure(state: State, id: Str, period: Period) -> (Funnel, Progress) {
+pub fn measure(state: State, id: Str, period: Period) -> (Funnel, Progress) {
   claim succeeds == can_answer(state, id, period)
   claim if succeeds { identical(state.funnels.row(id), some(result.0)) }
   claim if succeeds and state.numbers_each_event() {
@@ -84,7 +86,7 @@ pub fn totals_for(state: State, id: Str, period: Period) -> Totals {
   Totals { name: funnel.name, steps: tally.totals(funnel, found) }
 }
 
-data StepReport { total: format.Flat<StepTotal>, delays: format.Flat<StepDelays> }
+pub data StepReport { total: format.Flat<StepTotal>, delays: format.Flat<StepDelays> }
 data Report is Json { name: Text, steps: List<StepReport> }
 
 fn show_report(_: Analyst, request: Request, id: Str, asked: http.Later<Period>) -> Report {
@@ -110,6 +112,10 @@ fn report_for(state: State, id: Str, period: Period) -> Report {
   }
 
   (funnel, found) = measure(state, id, period)
+  Report { name: funnel.name, steps: step_reports(funnel, found) }
+}
+
+pub fn step_reports(funnel: Funnel, found: Progress) -> List<StepReport> {
   var steps = List<StepReport>()
   for step, total in tally.totals(funnel, found) {
     steps.push(StepReport {
@@ -118,5 +124,5 @@ fn report_for(state: State, id: Str, period: Period) -> Report {
     })
   }
 
-  Report { name: funnel.name, steps }
+  steps
 }
