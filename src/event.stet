@@ -25,9 +25,9 @@ pub fn Value.equals(self, other: Value) -> Bool {
 
 // Two values have the same key just when one `equals` the other. A number's key isn't a Number,
 // since its one spelling may have a longer exponent than was posted.
-type ValueKey = text(Text) | number(Text) | bool(Bool)
+pub type ValueKey = text(Text) | number(Text) | bool(Bool)
 
-fn Value.key(self) -> ValueKey {
+pub fn Value.key(self) -> ValueKey {
   match self {
     :text(text) => :text(text)
     :number(number) =>
