@@ -38,7 +38,7 @@ None.
 - A reply's time may depend on how many events are read, including those that the filters leave out.
 - Tokens have no quota, beyond the limits on each request.
 - An unknown query name is refused ahead of a bad value or an unknown funnel. So is a value with no name, as in `?=x`, whose error has no `field`.
-- A breakdown's bad query is refused ahead of an unknown funnel, except for a `step` that the funnel lacks and a `from` that's after `through`.
+- A breakdown's bad query is refused ahead of an unknown funnel, except for a `step` that some funnel could have, and a `from` that's after `through`.
 - A group's number has one spelling, however it was posted, so 1.0 is shown as `1`, and 1E21 as `1e+21`.
 - An attempt that's dated in the future has time left. Someone is `pending` only at the step where they `dropped`, however far their other attempts have got.
 - A group's first day may be just outside the years 0 to 9999, and is then written as in `"-0001-12-27"` or `"+10000-01-01"`.

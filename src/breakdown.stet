@@ -1,11 +1,14 @@
 // The route that divides the people of a report into groups, and gives each group's steps.
+import error
 import json { Json }
 import time { Date }
 import server/http { Request, Response }
 import server/verbs { Verbs }
 import ./access { Analyst }
+import ./attempts { max_steps }
 import ./calendar { Interval }
-import ./grouping
+import ./event { Name }
+import ./grouping { Limit, Property }
 import ./query
 import ./reports { Period, StepReport, step_reports }
 import ./state { database, State }
@@ -14,22 +17,55 @@ pub fn add_routes(edit router: http.Router<Text>) {
   router.with(reports.limits, group => group.read("GET /funnels/:id/breakdown", show))
 }
 
-data Asked is http.Query { from: Date? = none, through: Date? = none, every: Interval }
+type StepNumber = Int where 1 <= it <= max_steps
 
-data Group { value: json.Tree, steps: List<StepReport> }
-data Breakdown is Json { name: Text, steps: List<StepReport>, groups: List<Group> }
-
-// There may be a million groups, so the JSON is written inside the read, where long work is
-// allowed.
-fn show(_: Analyst, request: Request, id: Str, later: http.Later<Asked>) -> Response {
-  asked = query.read_strictly(request, later)
-  period = Period { from: asked.from, through: asked.through }
-  database.read(request, state => http.json_of(200, breakdown_for(state, id, period, asked.every)))
+data Asked is http.Query {
+  from: Date? = none,
+  through: Date? = none,
+  property: Name? = none,
+  step: StepNumber? = none,
+  limit: Limit? = none,
+  every: Interval? = none,
 }
 
-fn breakdown_for(state: State, id: Str, period: Period, interval: Interval) -> Breakdown {
+// What people are grouped by.
+type Basis = property(Property) | time(Interval)
+
+const default_limit = 20
+
+fn Asked.basis(self) -> Basis {
+  match (@property, @every) {
+    (some(name), none) =>
+      :property(Property { name, step: (@step else 1) - 1, limit: @limit else default_limit })
+    (none, some(interval)) if @step is none and @limit is none => :time(interval)
+    (none, some(_)) => fail error.bad_request("`step` and `limit` don't go with `every`")
+    else => fail error.bad_request("needs either `property` or `every`, and not both")
+  }
+}
+
+data Group { value: json.Tree, steps: List<StepReport> }
+data Other { steps: List<StepReport> }
+data Breakdown is Json { name: Text, steps: List<StepReport>, groups: List<Group>, other: Other? }
+
+// There may be a million groups, so the JSON is written in the read, which allows long work.
+fn show(_: Analyst, request: Request, id: Str, later: http.Later<Asked>) -> Response {
+  asked = query.read_strictly(request, later)
+  (period, basis) = (Period { from: asked.from, through: asked.through }, asked.basis())
+  database.read(request, state => http.json_of(200, breakdown_for(state, id, period, basis)))
+}
+
+fn breakdown_for(state: State, id: Str, period: Period, basis: Basis) -> Breakdown {
+  if basis is :property(property)
+      and property.step >= error.found(state.funnels.get(id)).steps.size {
+    fail error.with_field(error.bad_request("isn't one of this funnel's steps"), "step")
+  }
+
   (funnel, found) = reports.measure(state, id, period)
-  chosen = grouping.over_time(found, interval)
+  chosen = match basis {
+    :property(property) => grouping.by_property(state, funnel, found, property)
+    :time(interval) => grouping.over_time(found, interval)
+  }
+
   steps = step_reports(funnel, found)
   parts = chosen.split(found)
   groups = List.filled_by(chosen.shown.size, at => Group {
@@ -37,5 +73,7 @@ fn breakdown_for(state: State, id: Str, period: Period, interval: Interval) -> B
     steps: step_reports(funnel, parts[at]),
   })
 
-  Breakdown { name: funnel.name, steps, groups }
+  rest = parts[chosen.shown.size]
+  other: Other? = if rest.is_empty() { none } else { Other { steps: step_reports(funnel, rest) } }
+  Breakdown { name: funnel.name, steps, groups, other }
 }

@@ -1,5 +1,7 @@
-import server/scenarios { Reply }
-import ./clients { add_funnel, analyst, event_json_at, post_events, post_link, token_settings }
+import server/scenarios { Reply, anonymous, power_loss, start }
+import ./clients {
+  add_funnel, analyst, client, event_json_at, post_events, post_link, token_settings,
+}
 import ./main
 
 with scenarios
@@ -56,6 +58,7 @@ fn outline(path: Str, asked: Str) -> Text {
     parts.push("{group.at("value").json()} {people(group)}")
   }
 
+  if reply.at("other").has_value() { parts.push("other {people(reply.at("other"))}") }
   parts.join(", ")
 }
 
@@ -80,5 +83,88 @@ test "the earliest and the latest event that can be posted each have their own d
     post("visitor last", "visit", "9999-12-31T23:59:59-23:59")
     post("visitor first", "visit", "0000-01-01T00:00:00+23:59")
     expect outline(path, "every=day") == `2/0/0, "-0001-12-31" 1/0/0, "+10000-01-01" 1/0/0`
+  })
+}
+
+test "each person has the value of the event that counts, even after a link and a restart" {
+  with_server(() => {
+    path = add_trial()
+    expect outline(path, "property=campaign")
+      == `7/4/1, 1 2/1/0, "ads" 2/2/0, "1" 1/0/0, "mail" 1/1/1, null 1/0/0`
+    reply = ask(path, "property=campaign")
+    expect reply.json_at("groups.1.steps.1")
+      == `{"event":"form","people":2,"dropped":0,"median_ms_since_previous":180000,"median_ms_since_start":180000}`
+    expect reply.json_at("groups.2.steps.1") == `{"event":"form","people":0,"dropped":1}`
+    expect outline(path, "property=plan&step=2") == `7/4/1, null 4/1/0, "pro" 2/2/1, "free" 1/1/0`
+    expect outline(path, "property=campaign&through=2024-01-28") == `2/1/0, "ads" 2/1/0`
+    expect outline(path, "property=campaign&step=3&from=2024-02-01") == `4/1/0, null 4/1/0`
+    expect outline(path, "property=campaign&through=2023-12-31") == `0/0/0`
+
+    expect post_link("b", "ann").status() == 201
+    power_loss()
+    start([])
+    expect outline(path, "property=campaign")
+      == `6/3/1, 1 2/1/0, "1" 1/0/0, "ads" 1/1/0, "mail" 1/1/1, null 1/0/0`
+    for route in ["report", "totals"] {
+      body = analyst().get("{path}/{route}").body
+      expect people(json.parse(body).root()) == "6/3/1" and not body.contains("pending")
+    }
+  })
+}
+
+test "the people beyond the limit are pooled, and have their own medians" {
+  with_server(() => {
+    path = add_trial()
+    expect outline(path, "property=campaign&limit=1") == `7/4/1, 1 2/1/0, other 5/3/1`
+    expect ask(path, "property=campaign&limit=1").json_at("other.steps.1")
+      == `{"event":"form","people":3,"dropped":2,"median_ms_since_previous":120000,"median_ms_since_start":120000}`
+    for same in ["limit=5", "limit=1000", "step=1", "every=&step=&limit=&from=&through="] {
+      expect ask(path, "property=campaign&{same}").body == ask(path, "property=campaign").body
+    }
+  })
+}
+
+test "twenty groups are shown unless there's a limit" {
+  with_server(() => {
+    for n in 0..22 {
+      post("visitor {n}", "visit", "2024-01-01T00:00:00Z", "\{\"a b\":{n}}")
+    }
+
+    expect outline(add_funnel(signup), "property=a%20b")
+      .ends_with("18 1/0/0, 19 1/0/0, other 2/0/0")
+  })
+}
+
+test "a breakdown is refused for its caller, then its query, and then an unknown funnel" {
+  with_server(() => {
+    path = add_trial()
+    for asked in ["every=day", "property=campaign", "by=campaign", ""] {
+      target = "{path}/breakdown?{asked}"
+      expect anonymous().get(target).status() == 401
+      for name in ["vic", "web"] { expect client(name).get(target).status() == 403 }
+    }
+
+    for funnel in [path[..], "/funnels/unknown"] {
+      misspelt = ask(funnel, "by=campaign")
+      expect misspelt.status() == 400
+      expect misspelt.text_at("error") == "unknown_name" and misspelt.text_at("field") == "by"
+      expect analyst().get("{funnel}/breakdown").status() == 400
+      expect ask(funnel, "property=p{"%C3%A9".repeat(128)}").status() == 400
+      for asked in [
+        "property=", "property=campaign&every=day", "every=year", "every=Day", "every=day&limit=5",
+        "every=day&step=1", "property=plan&step=0", "property=plan&step=x", "property=plan&limit=0",
+        "property=plan&limit=1001", "property=plan&limit=1.5", "every=day&from=2024-02-30",
+      ] {
+        expect ask(funnel, asked).status() == 400
+      }
+    }
+
+    for asked in ["property=plan&step=4", "every=day&from=2024-01-02&through=2024-01-01"] {
+      expect ask(path, asked).status() == 400 and ask("/funnels/unknown", asked).status() == 404
+    }
+
+    expect ask("/funnels/unknown", "every=day").status() == 404
+    expect ask(path, "property={"%C3%A9".repeat(128)}").status() == 200
+    expect ask(path, "every=day&property=&step=&limit=").body == ask(path, "every=day").body
   })
 }

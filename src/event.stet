@@ -36,6 +36,14 @@ pub fn Value.key(self) -> ValueKey {
   }
 }
 
+pub fn ValueKey.as_json(self) -> json.Tree {
+  match self {
+    :text(text) => :text(text)
+    :number(spelling) => :number(json.Number.of(spelling) else panic("a number is valid JSON"))
+    :bool(flag) => :bool(flag)
+  }
+}
+
 // A filter's list may have thousands of values and be tried on millions of events, so it has a set
 // to look them up in. Only the list is saved and shown, as it was posted.
 pub type ValueList { posted: List<Value>, keys: Set<ValueKey> }

@@ -1,7 +1,11 @@
 // Decides which group of a breakdown each person is in, and which groups are shown.
 import json
 import ./calendar { Interval }
+import ./event { Name, ValueKey }
+import ./funnel { Funnel }
 import ./progress { Progress }
+import ./ranking
+import ./state { State }
 
 // `ids` has the id of each person's group, in the order of their Progress. `shown` has the value of
 // each group that's kept, by its id, in the order of the reply.
@@ -11,6 +15,59 @@ pub fn over_time(reached: Progress, interval: Interval) -> Grouping {
   ids = reached.map((_, standing) => interval.first_day(standing.attempt[0].time))
   days = Set.of(ids).keys().sorted()
   Grouping { ids, shown: Map.of(days, day => (day, json.Tree.text(calendar.day_text(day)))) }
+}
+
+pub type Limit = Int where 1 <= it <= 1_000
+
+// `step` is counted from 0, and `limit` is how many groups are shown.
+pub data Property { name: Name, step: Size, limit: Limit }
+
+pub fn by_property(
+  state: State,
+  definition: Funnel,
+  reached: Progress,
+  property: Property,
+) -> Grouping {
+  require property.step < definition.steps.size
+
+  // A group's id is its position here.
+  var sizes = Map<ValueKey?, Int>(), ids = List.filled(reached.size, 0)
+  each_value(state, definition, reached, property, (person, value) => {
+    id = sizes.position_or_insert(value, 0)
+    sizes.value_at(id) += 1
+    ids[person] = id
+  })
+
+  kept = ranking.leading(sizes, property.limit)
+  Grouping { ids, shown: Map.of(kept, id => (id, sizes.key_at(id)?.as_json() else :null)) }
+}
+
+// Calls `visit` once for each person, with their position in `reached` and their value. It walks
+// the step's events once more, so that only the values that count are ever held in memory.
+fn each_value(
+  state: State,
+  definition: Funnel,
+  reached: Progress,
+  property: Property,
+  visit: fn(Int, ValueKey?),
+) {
+  var people = Map<Int, Int>(), times = List<Moment>()  // Each is under their event's arrival.
+  for person in 0..reached.size {
+    if reached.value_at(person).attempt.get(property.step) is some(hit) {
+      people[hit.arrival] = person
+      times.push(hit.time)
+    } else {
+      visit(person, none)
+    }
+  }
+
+  (first, last) = (times.min() else return, times.max() else return)
+  name = definition.steps[property.step].event
+  for row in state.events.all().under(name).from((name, first)).through((name, last)) {
+    (_, _, arrival) = row.key()
+    person = people.get(arrival) else continue
+    visit(person, row.value().properties.get(property.name)?.key())
+  }
 }
 
 // Returns the people of each group that's shown, and last of all, everyone else.

@@ -135,6 +135,9 @@ test "a viewer can't tell apart two histories that have the same totals" {
       "{path}/totals?from=2027-01-02&through=2027-01-01",
       "{path}/totals?from=2027-01-01T01:00:00Z",
       "{path}/totals?to=2027-01-01",
+      "{path}/totals?property=plan",
+      "{path}/breakdown?property=plan",
+      "{path}/breakdown?property=email&step=2",
     ])
   })
 }
@@ -191,7 +194,7 @@ type QueryName =
   | longer(Taken, Word)
   | other(Word)
 
-type Taken = from | through | cursor
+type Taken = from | through | cursor | property | step | limit | every
 
 table QueryValue | written: Str {
   missing        | ""
@@ -226,6 +229,7 @@ test "a query is refused for a name just when its route doesn't take that name" 
     for (route, taken) in [
       ("{path}/totals", "from through"),
       ("{path}/report", "from through"),
+      ("{path}/breakdown", "from through property step limit every"),
       ("/funnels", "cursor"),
     ] {
       unknown = names.filter(name => not taken.words().has(name))
