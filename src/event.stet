@@ -25,21 +25,13 @@ pub fn Value.equals(self, other: Value) -> Bool {
 
 // Two values have the same key just when one `equals` the other. A number's key isn't a Number,
 // since its one spelling may have a longer exponent than was posted.
-pub type ValueKey = text(Text) | number(Text) | bool(Bool)
+type ValueKey = text(Text) | number(Text) | bool(Bool)
 
-pub fn Value.key(self) -> ValueKey {
+fn Value.key(self) -> ValueKey {
   match self {
     :text(text) => :text(text)
     :number(number) =>
       :number(json.normalize(number.source.bytes) catch _ { panic("a number is valid JSON") })
-    :bool(flag) => :bool(flag)
-  }
-}
-
-pub fn ValueKey.as_json(self) -> json.Tree {
-  match self {
-    :text(text) => :text(text)
-    :number(spelling) => :number(json.Number.of(spelling) else panic("a number is valid JSON"))
     :bool(flag) => :bool(flag)
   }
 }

@@ -1,10 +1,10 @@
 // Decides which group of a breakdown each person is in, and which groups are shown.
 import json
 import ./calendar { Interval }
-import ./event { Name, ValueKey }
+import ./event { Name }
 import ./funnel { Funnel }
 import ./progress { Progress }
-import ./ranking
+import ./ranking { Label }
 import ./state { State }
 
 // `ids` has the id of each person's group, in the order of their Progress. `shown` has the value of
@@ -31,25 +31,25 @@ pub fn by_property(
   require property.step < definition.steps.size
 
   // A group's id is its position here.
-  var sizes = Map<ValueKey?, Int>(), ids = List.filled(reached.size, 0)
-  each_value(state, definition, reached, property, (person, value) => {
-    id = sizes.position_or_insert(value, 0)
+  var sizes = Map<Label, Int>(), ids = List.filled(reached.size, 0)
+  each_value(state, definition, reached, property, (person, label) => {
+    id = sizes.position_or_insert(label, 0)
     sizes.value_at(id) += 1
     ids[person] = id
   })
 
   kept = ranking.leading(sizes, property.limit)
-  Grouping { ids, shown: Map.of(kept, id => (id, sizes.key_at(id)?.as_json() else :null)) }
+  Grouping { ids, shown: Map.of(kept, id => (id, sizes.key_at(id).as_json())) }
 }
 
-// Calls `visit` once for each person, with their position in `reached` and their value. It walks
+// Calls `visit` once for each person, with their position in `reached` and their label. It walks
 // the step's events once more, so that only the values that count are ever held in memory.
 fn each_value(
   state: State,
   definition: Funnel,
   reached: Progress,
   property: Property,
-  visit: fn(Int, ValueKey?),
+  visit: fn(Int, Label),
 ) {
   var people = Map<Int, Int>(), times = List<Moment>()  // Each is under their event's arrival.
   for person in 0..reached.size {
@@ -57,7 +57,7 @@ fn each_value(
       people[hit.arrival] = person
       times.push(hit.time)
     } else {
-      visit(person, none)
+      visit(person, :missing)
     }
   }
 
@@ -66,7 +66,7 @@ fn each_value(
   for row in state.events.all().under(name).from((name, first)).through((name, last)) {
     (_, _, arrival) = row.key()
     person = people.get(arrival) else continue
-    visit(person, row.value().properties.get(property.name)?.key())
+    visit(person, Label.of(row.value().properties.get(property.name)))
   }
 }
 

@@ -55,9 +55,14 @@ const filters = `[`
 // Everyone shares one set of data, so a "customer" here is just some more of it.
 fn set_up_customer(name: Str) -> Customer {
   definition = one_step.replace("Visits", name).replace(`"visit"`, `"visit","filters":` + filters)
-  _ = analyst().put(add_funnel(definition), definition)
+  path = add_funnel(definition)
+  _ = analyst().put(path, definition)
   _ = post_events([event_json(name, "visit", "visitor {name}", 0, `{"n":1,"s":"a"}`)])
   _ = post_link(name, name)
+  for asked in ["every=day", "property=s&step=1&limit=1"] {
+    _ = analyst().get("{path}/breakdown?{asked}")
+  }
+
   Customer {
     people: [analyst(), client("web"), client("vic")],
     refused: [

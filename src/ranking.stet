@@ -1,9 +1,33 @@
-// The order of a property's groups: the largest first, and then by their values.
-import ./event { ValueKey }
+// A property's groups, and their order: the largest first, and then by their values.
+import json
+import ./event { Value }
+
+// What the people of a group share. Two values have the same label just when one `equals` the
+// other. A number is its one spelling, which may have a longer exponent than a Number allows.
+pub type Label = bool(Bool) | number(Text) | text(Text) | missing
+
+pub fn Label.of(value: Value?) -> Label {
+  match value {
+    some(:bool(flag)) => :bool(flag)
+    some(:number(number)) =>
+      :number(json.normalize(number.source.bytes) catch _ { panic("a number is valid JSON") })
+    some(:text(text)) => :text(text)
+    none => :missing
+  }
+}
+
+pub fn Label.as_json(self) -> json.Tree {
+  match self {
+    :bool(flag) => :bool(flag)
+    :number(spelling) => :number(json.Number.of(spelling) else panic("a number is valid JSON"))
+    :text(text) => :text(text)
+    :missing => :null
+  }
+}
 
 // Returns the positions of the first `limit` groups, in order. `sizes` has how many people have
-// each value, and none stands for having no value.
-pub fn leading(sizes: Map<ValueKey?, Int>, limit: Size) -> List<Int> {
+// each label.
+pub fn leading(sizes: Map<Label, Int>, limit: Size) -> List<Int> {
   var best = Heap<(Rank, Int)>()  // The one that would be shown last is on top.
   for at in 0..sizes.size {
     group = (rank(sizes.key_at(at), sizes.value_at(at)), at)
@@ -25,9 +49,9 @@ type Kind = no | yes | negative | zero | positive | text | missing
 data Rank { negated_size: Int, kind: Int, exponent: Int = 0, bytes: List<u8> = [] }
 Rank is Ordered
 
-fn rank(value: ValueKey?, size: Int) -> Rank {
-  key = value else return Rank(size, :missing)
-  match key {
+fn rank(label: Label, size: Int) -> Rank {
+  match label {
+    :missing => Rank(size, :missing)
     :bool(flag) => Rank(size, if flag { :yes } else { :no })
     :text(text) => Rank { ..Rank(size, :text), bytes: copy text.bytes }
     :number("0") => Rank(size, :zero)

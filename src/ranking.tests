@@ -2,11 +2,11 @@ import json
 import random
 import ./event { Number, Value, compare }
 
-fn key_of(written: Str) -> ValueKey? { json.decode<Value?>(written)?.key() }
+fn label_of(written: Str) -> Label { Label.of(json.decode<Value?>(written)) }
 
 // Takes each group's value and size, and returns the values of those that are kept.
 fn kept(groups: [(Str, Int)], limit: Size) -> List<Text> {
-  sizes = Map.of(groups, ((written, size)) => (key_of(written), size))
+  sizes = Map.of(groups, ((written, size)) => (label_of(written), size))
   leading(sizes, limit).map(at => "{groups[at].0}")
 }
 
@@ -42,7 +42,7 @@ test "numbers are ranked as filters compare them" (seed: u64) {
   for _ in 0..50 {
     (one, other) = (random_number(edit rng), random_number(edit rng))
     order = compare(json.decode<Number>(one), json.decode<Number>(other))
-    expect (rank(key_of(one), 1) < rank(key_of(other), 1)) == (order < 0)
-    expect (key_of(one) == key_of(other)) == (order == 0)
+    expect (rank(label_of(one), 1) < rank(label_of(other), 1)) == (order < 0)
+    expect (label_of(one) == label_of(other)) == (order == 0)
   }
 }
