@@ -1,4 +1,4 @@
-// Finds one person's furthest valid attempt at a funnel.
+// Finds one person's furthest valid attempt at a funnel, and their latest.
 
 pub const max_steps = 20
 
@@ -62,19 +62,27 @@ pub spec fn is_as_good(picks: [Size], other: [Size]) -> Bool {
     or (other.size == picks.size and every step, at in picks { at <= other[step] })
 }
 
-// Returns the position of the event for each step that the attempt reached, or an empty list if no
-// attempt is valid. Of those that went equally far, it returns the one that started first.
-pub fn furthest(timeline: [Hit], terms: Terms) -> List<Size> {
+// `furthest` has the position of the event for each step that the best attempt reached. Of those
+// that went equally far, it's the one that started first. `latest` is the valid attempt that
+// started last. Both are empty if no attempt is valid.
+pub data Found { furthest: List<Size>, latest: List<Size> }
+
+pub fn search(timeline: [Hit], terms: Terms) -> Found {
   proved require is_in_order(timeline)
-  claim result.is_empty() or is_valid(timeline, terms, result)
+  claim result.furthest.is_empty() or is_valid(timeline, terms, result.furthest)
+  claim result.latest.is_empty() or is_valid(timeline, terms, result.latest)
 
   // No attempt, abandoned or not, hides one that went further.
   claim every other: List<Size> {
-    if is_valid(timeline, terms, other) { is_as_good(result, other) }
+    if is_valid(timeline, terms, other) { is_as_good(result.furthest, other) }
+  }
+
+  claim every other: List<Size> {
+    if is_valid(timeline, terms, other) { result.latest.size > 0 and other[0] <= result.latest[0] }
   }
 
   lookahead = Lookahead.of(timeline, terms.step_count)
-  var best = List<Size>()
+  var best = List<Size>(), latest = List<Size>()
   for start, hit in timeline {
     // `best` is the best of the attempts that start before this event.
     invariant best.is_empty() or (is_valid(timeline, terms, best) and best[0] < start)
@@ -86,12 +94,21 @@ pub fn furthest(timeline: [Hit], terms: Terms) -> List<Size> {
       if is_valid(timeline, terms, other) and other.size == best.size { is_as_good(best, other) }
     }
 
+    // `latest` is the last of them.
+    invariant latest.is_empty() or is_valid(timeline, terms, latest)
+    invariant every other: List<Size> {
+      if is_valid(timeline, terms, other) and other[0] < start {
+        latest.size > 0 and other[0] <= latest[0]
+      }
+    }
+
     if not hit.fits[0] or not (terms.opens <= hit.time < terms.closes) { continue }
     attempt = attempt_from(timeline, terms, lookahead, start)
     if attempt.size > best.size { best = attempt }
+    if not attempt.is_empty() { latest = attempt }
   }
 
-  best
+  Found { furthest: best, latest }
 }
 
 // Follows the attempt that starts at `start`, and returns an empty list if it's disqualified.

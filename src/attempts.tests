@@ -30,7 +30,7 @@ const letters = ascii_set("abcx")
 // Returns the second at which the furthest attempt reached each step.
 fn reached(text: Str, terms: Terms = abc) -> List<Int> {
   timeline = timeline_of(read_hits(text))
-  furthest(timeline, terms).map(at => timeline[at].time.seconds())
+  search(timeline, terms).furthest.map(at => timeline[at].time.seconds())
 }
 
 test "steps count in order of time, however they arrive" {
@@ -83,6 +83,12 @@ test "an attempt has to start in the period, and may end after it" {
   expect reached("a4 a5 b9 c10", terms) == [5, 9, 10]
 }
 
+test "the latest attempt is a valid one, however short" {
+  expect search(read_hits("a0 b1 a50"), abc) == Found { furthest: [0, 1], latest: [2] }
+  expect search(read_hits("a0 b1 a50 x51 a1000"), abc).latest == [0, 1]
+  expect search(read_hits("a0 x1"), abc).latest == []
+}
+
 // The model tries every way to choose events, and shares no code with the search.
 fn model_allows(timeline: [Hit], terms: Terms, picks: [Size]) -> Bool {
   if picks.size > terms.step_count { return false }
@@ -97,19 +103,22 @@ fn model_allows(timeline: [Hit], terms: Terms, picks: [Size]) -> Bool {
   not timeline[picks[0]..last + 1].any(hit => hit.disqualifies and hit.time <= deadline)
 }
 
-fn model_furthest(timeline: [Hit], terms: Terms) -> List<Size> {
-  var best = List<Size>()
+// Returns the furthest attempt, and where the latest one starts.
+fn model_search(timeline: [Hit], terms: Terms) -> (List<Size>, Size?) {
+  var best = List<Size>(), starts = List<Size>()
   for subset in 1..(1 << timeline.size) {
     var picks = List<Size>()
     for at in 0..timeline.size {
       if ((subset >> at) & 1) == 1 { picks.push(at) }
     }
 
+    if not model_allows(timeline, terms, picks) { continue }
+    starts.push(picks[0])
     is_better = picks.size > best.size or (picks.size == best.size and picks < best)
-    if is_better and model_allows(timeline, terms, picks) { best = picks }
+    if is_better { best = picks }
   }
 
-  best
+  (best, starts.max())
 }
 
 test "the search agrees with trying every choice of events" (seed: u64) {
@@ -125,7 +134,8 @@ test "the search agrees with trying every choice of events" (seed: u64) {
       closes: at_second(6 + rng.below(7)),
     }
 
-    expect furthest(timeline, terms) == model_furthest(timeline, terms)
+    found = search(timeline, terms)
+    expect (found.furthest, found.latest.first()) == model_search(timeline, terms)
   }
 }
 

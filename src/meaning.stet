@@ -67,7 +67,19 @@ pub spec fn is_during(hit: Hit, terms: Terms, attempt: [Hit]) -> Bool {
 // A person has a standing just if they made a valid attempt.
 pub spec fn is_standing(history: [Hit], terms: Terms, standing: Standing?) -> Bool {
   found = standing else return is_furthest(history, terms, [])
-  is_attempt(history, terms, found.attempt) and is_furthest(history, terms, found.attempt)
+  is_attempt(history, terms, found.attempt)
+    and is_furthest(history, terms, found.attempt)
+    and is_last_start(history, terms, found.last_start)
+}
+
+// Some attempt started at this time, and none started later.
+pub spec fn is_last_start(history: [Hit], terms: Terms, time: Moment) -> Bool {
+  any latest: List<Hit> {
+    is_attempt(history, terms, latest) and latest[0].time == time
+  }
+    and every other: List<Hit> {
+      if is_attempt(history, terms, other) { other[0].time <= time }
+    }
 }
 
 // No attempt goes further, and none that goes as far has an earlier event for any step. So just one

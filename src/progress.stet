@@ -9,8 +9,8 @@ import ./meaning { history_of, is_attempt, is_furthest, is_progress, is_standing
 import ./state { Event, EventKey, State }
 
 // Where one person stands. `attempt` is their furthest valid one, as the event for each step that
-// it reached.
-pub data Standing { attempt: List<Hit> }
+// it reached. `last_start` is when their latest valid attempt started, which may be another one.
+pub data Standing { attempt: List<Hit>, last_start: Moment }
 
 // It has nobody who reached no step.
 pub type Progress = Map<Person, Standing>
@@ -205,8 +205,11 @@ fn standing_of(take hits: List<Hit>, terms: Terms) -> Standing? {
   }
 
   timeline = attempts.timeline_of(hits)
-  picks = attempts.furthest(timeline, terms)
-  proof if has_no_repeat(old hits) { positions_give_furthest(old hits, timeline, terms, picks) }
-  if picks.is_empty() { return none }
-  Standing { attempt: picks.map(at => timeline[at]) }
+  found = attempts.search(timeline, terms)
+  proof if has_no_repeat(old hits) {
+    positions_give_furthest(old hits, timeline, terms, found.furthest)
+  }
+
+  last_start = timeline[try found.latest.first()].time
+  Standing { attempt: found.furthest.map(at => timeline[at]), last_start }
 }
