@@ -1,5 +1,6 @@
 // The route that divides the people of a report into groups, and gives each group's steps.
 import error
+import format
 import json { Json }
 import time { Date }
 import server/http { Request, Response }
@@ -8,10 +9,13 @@ import ./access { Analyst }
 import ./attempts { max_steps }
 import ./calendar { Interval }
 import ./event { Name }
+import ./funnel { Funnel }
 import ./grouping { Limit, Property }
+import ./progress { Progress }
 import ./query
 import ./reports { Period, StepReport, step_reports }
 import ./state { database, State }
+import ./tally
 
 pub fn add_routes(edit router: http.Router<Text>) {
   router.with(reports.limits, group => group.read("GET /funnels/:id/breakdown", show))
@@ -43,18 +47,20 @@ fn Asked.basis(self) -> Basis {
   }
 }
 
-data Group { value: json.Tree, steps: List<StepReport> }
-data Other { steps: List<StepReport> }
-data Breakdown is Json { name: Text, steps: List<StepReport>, groups: List<Group>, other: Other? }
+data Step { report: format.Flat<StepReport>, pending: Int }
+data Group { value: json.Tree, steps: List<Step> }
+data Other { steps: List<Step> }
+data Breakdown is Json { name: Text, steps: List<Step>, groups: List<Group>, other: Other? }
 
 // There may be a million groups, so the JSON is written in the read, which allows long work.
 fn show(_: Analyst, request: Request, id: Str, later: http.Later<Asked>) -> Response {
   asked = query.read_strictly(request, later)
   (period, basis) = (Period { from: asked.from, through: asked.through }, asked.basis())
-  database.read(request, state => http.json_of(200, breakdown_for(state, id, period, basis)))
+  now = Clock.now()
+  database.read(request, state => http.json_of(200, breakdown_for(state, id, period, basis, now)))
 }
 
-fn breakdown_for(state: State, id: Str, period: Period, basis: Basis) -> Breakdown {
+fn breakdown_for(state: State, id: Str, period: Period, basis: Basis, now: Moment) -> Breakdown {
   if basis is :property(property)
       and property.step >= error.found(state.funnels.get(id)).steps.size {
     fail error.with_field(error.bad_request("isn't one of this funnel's steps"), "step")
@@ -66,14 +72,22 @@ fn breakdown_for(state: State, id: Str, period: Period, basis: Basis) -> Breakdo
     :time(interval) => grouping.over_time(found, interval)
   }
 
-  steps = step_reports(funnel, found)
+  steps = steps_of(funnel, found, now)
   parts = chosen.split(found)
   groups = List.filled_by(chosen.shown.size, at => Group {
     value: chosen.shown.value_at(at),
-    steps: step_reports(funnel, parts[at]),
+    steps: steps_of(funnel, parts[at], now),
   })
 
   rest = parts[chosen.shown.size]
-  other: Other? = if rest.is_empty() { none } else { Other { steps: step_reports(funnel, rest) } }
+  other: Other? = if rest.is_empty() { none } else { Other { steps: steps_of(funnel, rest, now) } }
   Breakdown { name: funnel.name, steps, groups, other }
+}
+
+fn steps_of(funnel: Funnel, people: Progress, now: Moment) -> List<Step> {
+  lines = step_reports(funnel, people)
+  List.filled_by(lines.size, step => Step {
+    report: format.Flat(lines[step]),
+    pending: tally.pending(funnel, step, people, now),
+  })
 }

@@ -1,4 +1,4 @@
-import server/scenarios { Reply, anonymous, power_loss, start }
+import server/scenarios { Reply, anonymous, power_loss, start, wait }
 import ./clients {
   add_funnel, analyst, client, event_json_at, post_events, post_link, token_settings,
 }
@@ -83,6 +83,7 @@ test "the earliest and the latest event that can be posted each have their own d
     post("visitor last", "visit", "9999-12-31T23:59:59-23:59")
     post("visitor first", "visit", "0000-01-01T00:00:00+23:59")
     expect outline(path, "every=day") == `2/0/0, "-0001-12-31" 1/0/0, "+10000-01-01" 1/0/0`
+    expect ask(path, "every=day").int_at("steps.1.pending") == 2
   })
 }
 
@@ -93,12 +94,21 @@ test "each person has the value of the event that counts, even after a link and 
       == `7/4/1, 1 2/1/0, "ads" 2/2/0, "1" 1/0/0, "mail" 1/1/1, null 1/0/0`
     reply = ask(path, "property=campaign")
     expect reply.json_at("groups.1.steps.1")
-      == `{"event":"form","people":2,"dropped":0,"median_ms_since_previous":180000,"median_ms_since_start":180000}`
-    expect reply.json_at("groups.2.steps.1") == `{"event":"form","people":0,"dropped":1}`
+      == `{"event":"form","people":2,"dropped":0,"median_ms_since_previous":180000,"median_ms_since_start":180000,"pending":0}`
+    expect reply.json_at("groups.2.steps.1")
+      == `{"event":"form","people":0,"dropped":1,"pending":0}`
     expect outline(path, "property=plan&step=2") == `7/4/1, null 4/1/0, "pro" 2/2/1, "free" 1/1/0`
     expect outline(path, "property=campaign&through=2024-01-28") == `2/1/0, "ads" 2/1/0`
     expect outline(path, "property=campaign&step=3&from=2024-02-01") == `4/1/0, null 4/1/0`
     expect outline(path, "property=campaign&through=2023-12-31") == `0/0/0`
+
+    // A new attempt may go on, though it isn't the one that this visitor counts by.
+    post("visitor d", "visit", "2999-01-01T00:00:00Z", `{"campaign":"ads"}`)
+    after = ask(path, "property=campaign")
+    expect after.int_at("steps.2.pending") == 1 and after.int_at("groups.0.steps.2.pending") == 1
+    expect reply.body.count(`"pending":0`) == 18 and after.body.count(`"pending":0`) == 16
+    expect after.body.replace(`"pending":1`, `"pending":0`) == reply.body
+    expect ask(path, "property=campaign&through=2024-12-31").body == reply.body
 
     expect post_link("b", "ann").status() == 201
     power_loss()
@@ -117,9 +127,29 @@ test "the people beyond the limit are pooled, and have their own medians" {
     path = add_trial()
     expect outline(path, "property=campaign&limit=1") == `7/4/1, 1 2/1/0, other 5/3/1`
     expect ask(path, "property=campaign&limit=1").json_at("other.steps.1")
-      == `{"event":"form","people":3,"dropped":2,"median_ms_since_previous":120000,"median_ms_since_start":120000}`
+      == `{"event":"form","people":3,"dropped":2,"median_ms_since_previous":120000,"median_ms_since_start":120000,"pending":0}`
     for same in ["limit=5", "limit=1000", "step=1", "every=&step=&limit=&from=&through="] {
       expect ask(path, "property=campaign&{same}").body == ask(path, "property=campaign").body
+    }
+  })
+}
+
+test "people are pending until their time runs out, or a disqualifier ends the attempt" {
+  with_server(() => {
+    path = add_funnel(signup)
+
+    // The server starts just after 09:00 on this day.
+    post("visitor early", "visit", "2027-03-01T08:10:00Z")
+    for person in ["visitor twice", "visitor robot"] {
+      post(person, "visit", "2027-03-01T06:00:00Z")
+      post(person, "visit", "2027-03-01T08:50:00Z")
+    }
+
+    expect ask(path, "every=day").int_at("steps.1.pending") == 3
+    post("visitor robot", "bot", "2027-03-01T08:51:00Z")
+    for expected in [2, 1, 0] {
+      expect ask(path, "every=day").int_at("steps.1.pending") == expected
+      wait(30m)
     }
   })
 }

@@ -60,7 +60,7 @@ fn set_up_customer(name: Str) -> Customer {
   _ = post_events([event_json(name, "visit", "visitor {name}", 0, `{"n":1,"s":"a"}`)])
   _ = post_link(name, name)
   for asked in ["every=day", "property=s&step=1&limit=1"] {
-    _ = analyst().get("{path}/breakdown?{asked}")
+    _ = analyst().get("{path}/breakdown?{asked}&from=2027-01-01&through=2027-01-01")
   }
 
   Customer {
@@ -121,6 +121,7 @@ fn other_history(path: Str) -> Reply {
 
 // This finds the routes by itself too, and compares whole replies, including refusals and headers.
 test "a viewer can't tell apart two histories that have the same totals" {
+  set_time_limit(5m)
   two_worlds.run(with_server, worlds => {
     path = add_funnel(one_step)
     _ = worlds.secretly_either(

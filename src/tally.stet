@@ -28,6 +28,15 @@ pub fn totals(definition: Funnel, reached: Progress) -> List<StepTotal> {
   })
 }
 
+// How many of those who dropped out just before this step have an attempt that still has time left.
+pub fn pending(definition: Funnel, step: Size, reached: Progress, now: Moment) -> Int {
+  time_limit = Duration.from_seconds(definition.time_limit_seconds)
+  if step == 0 { return 0 }
+  reached.count(
+    (_, standing) => standing.attempt.size == step and now - standing.last_start <= time_limit
+  )
+}
+
 // The median delays of those who reached a step. They're none for the first step, and for one that
 // nobody reached.
 pub data StepDelays { median_ms_since_previous: Int? = none, median_ms_since_start: Int? = none }
