@@ -1,8 +1,12 @@
+import random
+import tasks
 import server/scenarios { Reply, anonymous, power_loss, start, wait }
 import ./clients {
   add_funnel, analyst, client, event_json_at, post_events, post_link, token_settings,
 }
 import ./main
+import ./model { midnight }
+import ./stored { stored }
 
 with scenarios
 
@@ -196,5 +200,45 @@ test "a breakdown is refused for its caller, then its query, and then an unknown
     expect ask("/funnels/unknown", "every=day").status() == 404
     expect ask(path, "property={"%C3%A9".repeat(128)}").status() == 200
     expect ask(path, "every=day&property=&step=&limit=").body == ask(path, "every=day").body
+  })
+}
+
+test "in any funnel and period, and at any time, a breakdown is the model's" (seed: u64) {
+  var rng = random.new(seed)
+  case = model.random_case(edit rng)
+  var state = stored(case)
+  state.funnels.insert("f", json.decode<Funnel>(case.funnel_json()))
+  for (period, opens, closes) in [
+    (Period {}, midnight - 24h, midnight + 24h),
+    (Period { through: Date.of(2027, 1, 1) }, midnight - 24h, midnight),
+    (Period { from: Date.of(2027, 1, 2) }, midnight, midnight + 24h),
+  ] {
+    // The clock is within a microsecond of where an attempt from some event would run out of time.
+    started = rng.choice(case.acts)?.time else midnight
+    now = started + 1s * case.limit_seconds + 1us * (rng.below(3) - 1)
+    expect json.encode(breakdown_for(state, "f", period, :time(:day), now))
+      == case.breakdown(opens, closes, :day, now)
+    for step in 0..case.steps.size {
+      size = Property { name: "size", step, limit: 1 + rng.below(4) }
+      expect json.encode(breakdown_for(state, "f", period, :property(size), now))
+        == case.breakdown(opens, closes, :size(step + 1, size.limit), now)
+    }
+  }
+}
+
+test "a breakdown that races an event and a link counts each of those whole or not at all" {
+  with_server(() => {
+    path = add_funnel(signup)
+    post("visitor v1", "visit", "2024-01-01T09:00:00Z", `{"n":1}`)
+    _ = simulate(only: [], () => tasks.map_index(3, caller => match caller {
+      0 => post("account ann", "visit", "2024-01-01T08:00:00Z", `{"n":2}`)
+      1 => { expect post_link("v1", "ann").status() == 201 }
+      else => {
+        expect outline(path, "property=n") is "1/0/0, 1 1/0/0" | "2/0/0, 1 1/0/0, 2 1/0/0"
+          | "1/0/0, 2 1/0/0"
+      }
+    }))
+
+    expect outline(path, "property=n") == "1/0/0, 2 1/0/0"
   })
 }

@@ -160,19 +160,29 @@ fn Case.allows(self, own: [Act], picks: [Size]) -> Bool {
     )
 }
 
-// When each person reached each step, by an attempt that started from `opens` and before `closes`.
-pub fn Case.progress(self, opens: Moment, closes: Moment) -> Map<Text, List<Moment>> {
-  var progress = Map<Text, List<Moment>>()
+// A person's furthest attempt, and when each of their valid ones started.
+data Tries { furthest: List<Act> = [], starts: List<Moment> = [] }
+
+// Everyone who made an attempt that started from `opens` and before `closes`.
+fn Case.tries(self, opens: Moment, closes: Moment) -> Map<Text, Tries> {
+  var people = Map<Text, Tries>()
   for person, own in @acts.sorted_by(act => act.time).group_by(act => @owner(act)) {
     for picks in @choices(own) {
-      is_further = picks.size > (progress.get(person)?.size else 0)
-      if is_further and opens <= own[picks[0]].time < closes and @allows(own, picks) {
-        progress[person] = picks.map(at => own[at].time)
-      }
+      if not (opens <= own[picks[0]].time < closes and @allows(own, picks)) { continue }
+      edit tries = people.get_or_insert(person, Tries {})
+      tries.starts.push(own[picks[0]].time)
+      if picks.size > tries.furthest.size { tries.furthest = picks.map(at => own[at]) }
     }
   }
 
-  progress
+  people
+}
+
+// When each person reached each step.
+pub fn Case.progress(self, opens: Moment, closes: Moment) -> Map<Text, List<Moment>> {
+  Map.of_pairs(
+    @tries(opens, closes).map((who, tries) => (who, tries.furthest.map(act => act.time)))
+  )
 }
 
 // Drops the least and the greatest until one or two are left, and takes their mean.
@@ -183,25 +193,67 @@ fn median_ms(micros: [Int]) -> Int {
   left.sum() / (left.size * 1_000)
 }
 
-// The body of the reply to /report, or without the delays, to /totals.
-pub fn Case.reply(self, opens: Moment, closes: Moment, has_delays: Bool) -> Text {
-  var remaining = @progress(opens, closes).values(), steps = List<Text>()
+// These people's steps. They have `pending` if there's a time to judge it by.
+fn Case.steps_json(self, people: [Tries], has_delays: Bool, now: Moment?) -> Text {
+  var remaining = copy people, steps = List<Text>()
   for step, wanted in @steps {
-    before = remaining.size
-    remaining.retain(times => times.size > step)
+    dropped = remaining.filter(tries => tries.furthest.size <= step)
+    remaining.retain(tries => tries.furthest.size > step)
     var line = json.object()
       .put("event", wanted.name)
       .put("people", remaining.size)
-      .put("dropped", before - remaining.size)
+      .put("dropped", dropped.size)
     if has_delays and step > 0 and not remaining.is_empty() {
       for (name, since) in [("previous", step - 1), ("start", 0)] {
-        delays = remaining.map(times => times[step].micros() - times[since].micros())
+        delays = remaining.map(tries => {
+          tries.furthest[step].time.micros() - tries.furthest[since].time.micros()
+        })
+
         line = line.put("median_ms_since_{name}", median_ms(delays))
       }
+    }
+
+    if now is some(clock) {
+      pending =
+        dropped.count(tries => tries.starts.any(start => clock <= start + 1s * @limit_seconds))
+      line = line.put("pending", pending)
     }
 
     steps.push(line.finish())
   }
 
-  "\{\"name\":\"f\",\"steps\":[{steps.join(",")}]}"
+  "\"steps\":[{steps.join(",")}]"
+}
+
+// The body of the reply to /report, or without the delays, to /totals.
+pub fn Case.reply(self, opens: Moment, closes: Moment, has_delays: Bool) -> Text {
+  "\{\"name\":\"f\",{@steps_json(@tries(opens, closes).values(), has_delays, none)}}"
+}
+
+// `step` is counted from 1.
+pub type By = day | size(step: Int, limit: Int)
+
+// The value of a person's group, as JSON. These few values sort as their JSON does.
+fn Tries.value(self, by: By) -> Text {
+  match by {
+    :day => json.quote("{@furthest[0].time}".first_bytes(10))
+    :size(step, _) => if @furthest.get(step - 1)?.size is some(size) { "{size}" } else { "null" }
+  }
+}
+
+// The body of the reply to /breakdown.
+pub fn Case.breakdown(self, opens: Moment, closes: Moment, by: By, now: Moment) -> Text {
+  everyone = @tries(opens, closes).values()
+  var groups = everyone.group_by(tries => tries.value(by)).entry_list(), other = ""
+  groups.sort_by(group => group.key)
+  if by is :size(_, limit) {
+    groups.sort_by(group => -group.value.size)
+    if groups.size > limit {
+      pooled = groups.split_off(limit).flat_map(group => group.value)
+      other = ",\"other\":\{{@steps_json(pooled, true, now)}}"
+    }
+  }
+
+  shown = groups.map(group => "\{\"value\":{group.key},{@steps_json(group.value, true, now)}}")
+  "\{\"name\":\"f\",{@steps_json(everyone, true, now)},\"groups\":[{shown.join(",")}]{other}}"
 }

@@ -3,6 +3,7 @@ import random
 import ./event
 import ./model
 import ./state { Event }
+import ./stored { stored }
 
 // Two steps share a name, and so do a step and the disqualifier.
 const definition = `{"name":"f","steps":[{"event":"a"},{"event":"b"},{"event":"a"}],"time_limit_seconds":6,"disqualifiers":[{"event":"b","filters":[{"property":"bad","op":"is_set"}]}]}`
@@ -62,23 +63,6 @@ test "progress agrees with a plain model, whatever the links and the order of ar
   found = in_funnel(state, funnel, Moment.from_seconds(opens), Moment.from_seconds(closes))
   expect Map.of_pairs(found.map((person, standing) => (person, Int(standing.attempt.size))))
     == expected
-}
-
-fn stored(case: model.Case) -> State {
-  var state = State {}
-  for visitor, account in case.links { state.links.insert(visitor, account) }
-  for arrival, act in case.acts {
-    (kind, who) = act.person.cut(' ')
-    id = who else panic("a person has a kind and an ID")
-    state.events.insert((act.name, act.time, arrival), Event {
-      sender: "web",
-      id: "{arrival}",
-      person: if kind == "visitor" { :visitor(id) } else { :account(id) },
-      properties: json.decode<event.Properties>(act.properties_json()),
-    })
-  }
-
-  state
 }
 
 table label(person: Person) -> Text {
