@@ -5,7 +5,9 @@ import server/store
 import ./attempts { Hit, Terms }
 import ./event { Person }
 import ./funnel { Funnel }
-import ./meaning { history_of, is_attempt, is_furthest, is_progress, is_standing, owner }
+import ./meaning {
+  history_of, is_attempt, is_furthest, is_last_start, is_progress, is_standing, owner,
+}
 import ./state { Event, EventKey, State }
 
 // Where one person stands. `attempt` is their furthest valid one, as the event for each step that
@@ -211,5 +213,9 @@ fn standing_of(take hits: List<Hit>, terms: Terms) -> Standing? {
   }
 
   last_start = timeline[try found.latest.first()].time
+  proof if has_no_repeat(old hits) {
+    positions_give_last_start(old hits, timeline, terms, found.latest)
+  }
+
   Standing { attempt: found.furthest.map(at => timeline[at]), last_start }
 }

@@ -116,6 +116,11 @@ fn report_for(state: State, id: Str, period: Period) -> Report {
 }
 
 pub fn step_reports(funnel: Funnel, found: Progress) -> List<StepReport> {
+  claim result.size == funnel.steps.size
+  claim every step, line in result {
+    is_total(funnel, found, step, line.total.value) and are_delays(found, step, line.delays.value)
+  }
+
   var steps = List<StepReport>()
   for step, total in tally.totals(funnel, found) {
     steps.push(StepReport {

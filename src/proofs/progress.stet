@@ -63,6 +63,24 @@ proof fn positions_give_furthest(hits: [Hit], timeline: [Hit], terms: Terms, pic
   }
 }
 
+// The last start among the positions is the last among the unsorted events.
+proof fn positions_give_last_start(hits: [Hit], timeline: [Hit], terms: Terms, picks: [Size]) {
+  require has_no_repeat(hits), is_permutation(timeline, hits), attempts.is_in_order(timeline)
+  require timeline.size <= 1 << 48, attempts.is_valid(timeline, terms, picks)
+  require every other: List<Size> {
+    if attempts.is_valid(timeline, terms, other) { other[0] <= picks[0] }
+  }
+
+  claim is_last_start(hits, terms, timeline[picks[0]].time)
+
+  positions_are_attempt(hits, timeline, terms, picks)
+  prove every other: List<Hit> {
+    if is_attempt(hits, terms, other) { other[0].time <= timeline[picks[0]].time }
+  } by {
+    attempt_has_positions(hits, timeline, terms, other)
+  }
+}
+
 spec fn is_timeline_of(timeline: [Hit], hits: [Hit]) -> Bool {
   every hit in hits { timeline.has(hit) }
     and every hit in timeline { hits.has(hit) }
