@@ -1,4 +1,6 @@
 // The route that divides the people of a report into groups, and gives each group's steps.
+part proofs/breakdown
+
 import error
 import format
 import json { Json }
@@ -10,7 +12,8 @@ import ./attempts { max_steps }
 import ./calendar { Interval }
 import ./event { Name }
 import ./funnel { Funnel }
-import ./grouping { Limit, Property }
+import ./grouping { Limit, Property, reaching }
+import ./meaning { are_delays, is_pending, is_progress, is_split_of, is_total }
 import ./progress { Progress }
 import ./query
 import ./reports { Period, StepReport, step_reports }
@@ -35,6 +38,10 @@ data Asked is http.Query {
 // What people are grouped by.
 type Basis = property(Property) | time(Interval)
 
+fn Basis.suits(self, funnel: Funnel) -> Bool {
+  if self is :property(property) { property.step < funnel.steps.size } else { true }
+}
+
 const default_limit = 20
 
 fn Asked.basis(self) -> Basis {
@@ -47,7 +54,11 @@ fn Asked.basis(self) -> Basis {
   }
 }
 
-data Step { report: format.Flat<StepReport>, pending: Int }
+type Step { report: format.Flat<StepReport>, pending: Int }
+  claim 0 <= @pending <= @report.value.total.value.dropped
+
+Step is Json
+
 data Group { value: json.Tree, steps: List<Step> }
 data Other { steps: List<Step> }
 data Breakdown is Json { name: Text, steps: List<Step>, groups: List<Group>, other: Other? }
@@ -61,8 +72,29 @@ fn show(_: Analyst, request: Request, id: Str, later: http.Later<Asked>) -> Resp
 }
 
 fn breakdown_for(state: State, id: Str, period: Period, basis: Basis, now: Moment) -> Breakdown {
-  if basis is :property(property)
-      and property.step >= error.found(state.funnels.get(id)).steps.size {
+  claim succeeds
+    == (reports.can_answer(state, id, period)
+      and state.funnels.row(id) is some(definition)
+      and basis.suits(definition))
+
+  // The outer steps are the report's. Each of its people is in just one of the other lists of
+  // steps.
+  claim if succeeds and state.numbers_each_event() and state.funnels.row(id) is some(definition) {
+    result.name == definition.name and any reached: Progress {
+      is_progress(state, definition, period.opens(), period.closes(), reached)
+        and are_steps_of(result.steps, definition, reached, now)
+        and any parts: List<Progress> {
+          is_split_of(parts, reached) and result.shows(definition, parts, now)
+        }
+    }
+  }
+
+  // At every step, the parts add up to the whole.
+  claim if succeeds {
+    every at in 0..result.steps.size { result.adds_up_at(at) }
+  }
+
+  if not basis.suits(error.found(state.funnels.get(id))) {
     fail error.with_field(error.bad_request("isn't one of this funnel's steps"), "step")
   }
 
@@ -73,6 +105,7 @@ fn breakdown_for(state: State, id: Str, period: Period, basis: Basis, now: Momen
   }
 
   steps = steps_of(funnel, found, now)
+  spec measured = (funnel, found)
   parts = chosen.split(found)
   groups = List.filled_by(chosen.shown.size, at => Group {
     value: chosen.shown.value_at(at),
@@ -81,10 +114,14 @@ fn breakdown_for(state: State, id: Str, period: Period, basis: Basis, now: Momen
 
   rest = parts[chosen.shown.size]
   other: Other? = if rest.is_empty() { none } else { Other { steps: steps_of(funnel, rest, now) } }
-  Breakdown { name: funnel.name, steps, groups, other }
+  reply = Breakdown { name: funnel.name, steps, groups, other }
+  proof parts_add_up(reply, measured.0, measured.1, parts, now)
+  reply
 }
 
 fn steps_of(funnel: Funnel, people: Progress, now: Moment) -> List<Step> {
+  claim are_steps_of(result, funnel, people, now)
+
   lines = step_reports(funnel, people)
   List.filled_by(lines.size, step => Step {
     report: format.Flat(lines[step]),

@@ -3,6 +3,7 @@ import json
 import ./calendar { Interval }
 import ./event { Name }
 import ./funnel { Funnel }
+import ./meaning { is_split_of }
 import ./progress { Progress }
 import ./ranking { Label }
 import ./state { State }
@@ -51,7 +52,8 @@ fn each_value(
   property: Property,
   visit: fn(Int, Label),
 ) {
-  var people = Map<Int, Int>(), times = List<Moment>()  // Each is under their event's arrival.
+  var people = Map<Int, Int>()  // by the arrival number of their event for this step
+  var times = List<Moment>()
   for person in 0..reached.size {
     if reached.value_at(person).attempt.get(property.step) is some(hit) {
       people[hit.arrival] = person
@@ -72,11 +74,42 @@ fn each_value(
 
 // Returns the people of each group that's shown, and last of all, everyone else.
 pub fn Grouping.split(self, take reached: Progress) -> List<Progress> {
+  require @ids.size == reached.size
+  claim result.size == @shown.size + 1
+  claim is_split_of(result, old reached)
+  claim every step: Int {
+    result.sum(part => reaching(part, step)) == reaching(old reached, step)
+  }
+
+  spec all = reached.entry_list()
   var parts = List.filled(@shown.size + 1, Progress())
   for at, (person, standing) in reached.into_list() {
-    place = @shown.position(@ids[at]) else @shown.size
-    parts[place].put(person, standing)
+    invariant parts.size == @shown.size + 1
+
+    // Each part has just those of its people who are done.
+    invariant every done in 0..at { parts[@place_of(done)].has(all[done].key) }
+    invariant every place, part in parts {
+      every whose, theirs in part {
+        any done in 0..at {
+          all[done].key == whose and all[done].value == theirs and @place_of(done) == place
+        }
+      }
+    }
+
+    invariant every step: Int {
+      parts.sum(part => reaching(part, step))
+        == all[..at].count(entry => entry.value.attempt.size > step)
+    }
+
+    parts[@place_of(at)].put(person, standing)
   }
 
   parts
+}
+
+fn Grouping.place_of(self, person: Int) -> Int { @shown.position(@ids[person]) else @shown.size }
+
+// How many of these people reached this step.
+pub spec fn reaching(people: Progress, step: Int) -> Int {
+  people.count((_, standing) => standing.attempt.size > step)
 }

@@ -107,6 +107,42 @@ pub spec fn is_total(definition: Funnel, reached: Progress, step: Size, total: S
       }
 }
 
+// It counts those who stopped just before this step, and whose latest attempt has time left.
+pub spec fn is_pending(
+  definition: Funnel,
+  reached: Progress,
+  step: Size,
+  now: Moment,
+  pending: Int,
+) -> Bool {
+  if step == 0 { return pending == 0 }
+  time_limit = Duration.from_seconds(definition.time_limit_seconds)
+  pending == reached.count((_, standing) => {
+    standing.attempt.size == step and now - standing.last_start <= time_limit
+  })
+}
+
+// The latest attempt has time left just if any valid one has.
+pub proof fn last_start_decides(history: [Hit], terms: Terms, last_start: Moment, now: Moment) {
+  require is_last_start(history, terms, last_start)
+  claim (now - last_start <= terms.time_limit) == any attempt: List<Hit> {
+    is_attempt(history, terms, attempt) and now - attempt[0].time <= terms.time_limit
+  }
+}
+
+// Each person is in exactly one part, with the same standing, and the parts have nobody else.
+pub spec fn is_split_of(parts: [Progress], reached: Progress) -> Bool {
+  every person, _ in reached {
+    any part in parts { part.has(person) }
+  }
+    and every at, part in parts {
+      every person, standing in part {
+        reached.get(person) == standing
+          and every other in 0..parts.size { other == at or not parts[other].has(person) }
+      }
+    }
+}
+
 // The first step has no delays. A later one has the medians of just those who reached it.
 pub spec fn are_delays(reached: Progress, step: Size, delays: StepDelays) -> Bool {
   if step == 0 { return delays == StepDelays {} }

@@ -31,11 +31,11 @@ pub data Period is http.Query { from: Date? = none, through: Date? = none }
 const earliest = Moment.from_seconds(-500_000_000_000)
 const latest = Moment.from_seconds(500_000_000_000)
 
-fn Period.opens(self) -> Moment { @from?.start_of_day() else earliest }
-fn Period.closes(self) -> Moment { @through.map(day => day.start_of_day() + 24h) else latest }
+pub fn Period.opens(self) -> Moment { @from?.start_of_day() else earliest }
+pub fn Period.closes(self) -> Moment { @through.map(day => day.start_of_day() + 24h) else latest }
 
 // There's such a funnel, and the period has at least one day.
-spec fn can_answer(state: State, id: Str, period: Period) -> Bool {
+pub spec fn can_answer(state: State, id: Str, period: Period) -> Bool {
   state.funnels.row(id) is not none and period.opens() < period.closes()
 }
 

@@ -1,6 +1,6 @@
 // Adds up people's progress, step by step.
 import ./funnel { Funnel }
-import ./meaning { are_delays, is_median_ms, is_total, spans }
+import ./meaning { are_delays, is_median_ms, is_pending, is_total, spans }
 import ./progress { Progress }
 
 // `dropped` is how many reached the step before this one, and not this one.
@@ -30,6 +30,8 @@ pub fn totals(definition: Funnel, reached: Progress) -> List<StepTotal> {
 
 // How many of those who dropped out just before this step have an attempt that still has time left.
 pub fn pending(definition: Funnel, step: Size, reached: Progress, now: Moment) -> Int {
+  claim is_pending(definition, reached, step, now, result)
+
   time_limit = Duration.from_seconds(definition.time_limit_seconds)
   if step == 0 { return 0 }
   reached.count(

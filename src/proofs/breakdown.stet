@@ -1,0 +1,79 @@
+// The terms of a breakdown's claims, and the lemmas that show that its parts add up.
+part of breakdown
+
+// Each part is a group, except that the last is `other`, which is left out just if it's empty.
+spec fn Breakdown.shows(self, funnel: Funnel, parts: [Progress], now: Moment) -> Bool {
+  if parts.size != @groups.size + 1 { return false }
+  rest = parts[@groups.size]
+  every at, group in @groups { are_steps_of(group.steps, funnel, parts[at], now) }
+    and (@other is none) == rest.is_empty()
+    and if @other is some(other) { are_steps_of(other.steps, funnel, rest, now) }
+}
+
+spec fn Breakdown.adds_up_at(self, at: Int) -> Bool {
+  rest = @other?.steps else []
+  @groups.sum(group => people_at(group.steps, at)) + people_at(rest, at) == people_at(@steps, at)
+    and @groups.sum(group => dropped_at(group.steps, at)) + dropped_at(rest, at)
+      == dropped_at(@steps, at)
+}
+
+spec fn people_at(steps: [Step], at: Int) -> Int {
+  if steps.get(at) is some(step) { step.total().people } else { 0 }
+}
+
+spec fn dropped_at(steps: [Step], at: Int) -> Int {
+  if steps.get(at) is some(step) { step.total().dropped } else { 0 }
+}
+
+// These steps are worked out from just these people.
+spec fn are_steps_of(steps: [Step], funnel: Funnel, people: Progress, now: Moment) -> Bool {
+  steps.size == funnel.steps.size and every at, step in steps {
+    is_total(funnel, people, at, step.total())
+      and are_delays(people, at, step.report.value.delays.value)
+      and is_pending(funnel, people, at, now, step.pending)
+  }
+}
+
+spec fn Step.total(self) -> tally.StepTotal { @report.value.total.value }
+
+proof fn parts_add_up(
+  reply: Breakdown,
+  funnel: Funnel,
+  reached: Progress,
+  parts: [Progress],
+  now: Moment,
+) {
+  require are_steps_of(reply.steps, funnel, reached, now), reply.shows(funnel, parts, now)
+  require every step: Int {
+    parts.sum(part => reaching(part, step)) == reaching(reached, step)
+  }
+
+  claim every at in 0..reply.steps.size { reply.adds_up_at(at) } by {
+    groups_add_up(reply.groups, parts[..reply.groups.size], at)
+    spec before = max(at - 1, 0)
+    spec rest = parts[reply.groups.size]
+    prove parts[..reply.groups.size].sum(part => reaching(part, before)) + reaching(rest, before)
+      == reaching(reached, before)
+    prove parts[..reply.groups.size].sum(part => reaching(part, at)) + reaching(rest, at)
+      == reaching(reached, at)
+    prove dropped_at(reply.steps, at) == reaching(reached, before) - reaching(reached, at)
+    prove dropped_at(reply.other?.steps else [], at) == reaching(rest, before) - reaching(rest, at)
+  }
+}
+
+proof fn groups_add_up(groups: [Group], parts: [Progress], at: Int) {
+  require groups.size == parts.size
+  require every index, group in groups {
+    people_at(group.steps, at) == reaching(parts[index], at)
+      and dropped_at(group.steps, at)
+        == reaching(parts[index], max(at - 1, 0)) - reaching(parts[index], at)
+  }
+
+  claim groups.sum(group => people_at(group.steps, at)) == parts.sum(part => reaching(part, at))
+  claim groups.sum(group => dropped_at(group.steps, at))
+    == parts.sum(part => reaching(part, max(at - 1, 0))) - parts.sum(part => reaching(part, at))
+
+  if not groups.is_empty() {
+    groups_add_up(groups[..groups.size - 1], parts[..parts.size - 1], at)
+  }
+}
