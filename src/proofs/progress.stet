@@ -51,7 +51,6 @@ proof fn positions_give_furthest(hits: [Hit], timeline: [Hit], terms: Terms, pic
   claim picks.is_empty() or is_attempt(hits, terms, picks.map(at => timeline[at]))
   claim is_furthest(hits, terms, picks.map(at => timeline[at]))
 
-  if not picks.is_empty() { positions_are_attempt(hits, timeline, terms, picks) }
   prove every other: List<Hit> {
     if is_attempt(hits, terms, other) {
       other.size < picks.size
