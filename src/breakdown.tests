@@ -158,6 +158,26 @@ test "people are pending until their time runs out, or a disqualifier ends the a
   })
 }
 
+test "a group's value keeps its type, and a number its exact value" {
+  with_server(() => {
+    for n, value in [
+      `""`,
+      `"null"`,
+      "null",
+      "100e999999999999999",
+      "9007199254740993",
+      "-0.0",
+      "true",
+      "false",
+    ] {
+      post("visitor {n}", "visit", "2024-01-01T00:00:00Z", "\{\"p\":{value}}")
+    }
+
+    expect outline(add_funnel(signup), "property=p").replace(" 1/0/0", "")
+      == `8/0/0, false, true, 0, 9007199254740993, 1e+1000000000000001, "", "null", null`
+  })
+}
+
 test "twenty groups are shown unless there's a limit" {
   with_server(() => {
     for n in 0..22 {
