@@ -1,6 +1,6 @@
 # Signup Funnel Counter
 
-An HTTP service that counts how many people complete ordered steps within a time limit. Applications post events, and link anonymous visitors to the accounts that claim them. Analysts define funnels, and get each step's count and median delays. Viewers get just the counts.
+An HTTP service that counts how many people complete ordered steps within a time limit. Applications post events, and link anonymous visitors to the accounts that claim them. Analysts define funnels, and get each step's count and median delays, for everyone or broken down by a property or over time. Viewers get just the counts.
 
 ## Running it
 Build it with `stet build`, which writes tmp/main. Then start it with the tokens of each role:
@@ -40,11 +40,12 @@ The last of those prints:
 | `GET /funnels` | analyst, viewer | Lists ids and names, 100 at a time. Pass `next` back as `?cursor=` |
 | `GET /funnels/:id/totals` | analyst, viewer | For each step, the `people` who reached it, and how many `dropped` out just before it |
 | `GET /funnels/:id/report` | analyst | The same, with the median delays of those who reached each step after the first |
+| `GET /funnels/:id/breakdown` | analyst | The report for everyone and for each group of them, with how many may still go on |
 | `GET /healthz` | anyone | Says that it's up |
 
-Both results take `from` and `through`, which are optional days in UTC. They count the attempts that started on those days, whenever they ended. An error is JSON, with an `error` code, a `message` and often a `field`.
+All three results take `from` and `through`, which are optional days in UTC. They count the attempts that started on those days, whenever they ended. An error is JSON, with an `error` code, a `message` and often a `field`.
 
-Both results and the list of funnels refuse any query name that they don't take, with or without a value, and case matters. The reply is 400, with the `error` `unknown_name` and one such name as its `field`. A 401 or a 403 comes first. The other routes ignore a query.
+The results and the list of funnels refuse any query name that they don't take, with or without a value, and case matters. The reply is 400, with the `error` `unknown_name` and one such name as its `field`. A 401 or a 403 comes first. The other routes ignore a query.
 
 **An event** has an `id`, a `name`, an RFC 3339 `time`, and either a `visitor` or an `account`. Its optional `properties` are texts, numbers and booleans.
 
@@ -64,19 +65,44 @@ Both results and the list of funnels refuse any query name that they don't take,
 
 **An attempt** starts at any event that matches the first step. Each further step needs a later event, within the time limit of that start. If a disqualifying event comes before the attempt is complete or out of time, the attempt counts for nothing. A person counts by the valid attempt that went furthest. NOTES.md has the finer points.
 
+**A breakdown** puts each person in one group, by the attempt that the report counts for that period. That's their furthest valid one, then the first started, with the earliest event for each step. Equal times go by arrival. It takes exactly one of `property` and `every`, and an empty value is the same as leaving that name out. Anything that doesn't fit this table gets 400.
+
+| Query | What it does |
+|-|-|
+| `property=NAME` | Groups by that property's value on the attempt's first event. 1 and 1.0 are one group, and "1" is another. Those who have no value are the group `null` |
+| `step=N`, with `property` | Reads it from the event that satisfied step N, counted from 1. Those who didn't reach that step are in `null` |
+| `limit=N`, with `property` | Keeps that many groups, from 1 to 1,000 and 20 by default. Everyone else is pooled in `other`, which is left out if there's nobody |
+| `every=day`, `week` or `month` | Groups by when the attempt started, in UTC. Weeks start on Monday. A group's `value` is its first day, even if that's before `from`. All that have somebody are given, oldest first |
+
+    {"name":"Signup","steps":[…],"groups":[{"value":"ads","steps":[…]}],"other":{"steps":[…]}}
+
+- A property's largest groups come first. Ties go `false`, `true`, numbers ascending, texts by their bytes, and `null`.
+- The outer `steps` are for everyone. Each list of steps has the report's fields, worked out from just its own people, and their `people` and `dropped` add up to the report's.
+- Each step also has `pending`, which is how many of its `dropped` may still go on. That's anyone with a valid attempt that started in the period and has time left by the server's clock, even if it isn't the one that they count by.
+- **A day's group can be smaller than that day's own report.** Say that someone visits on Monday and gives up, and then visits again on Tuesday and signs up. A report for Monday alone counts them, and so does one for Tuesday. A breakdown of both days counts them once, under Tuesday, since that attempt went further. That's why the groups add up and daily reports don't. It's also why a day's group can shrink when its people come back, or when you ask for a longer period.
+
 **Limits.** A batch has up to 1,000 events in 1 MiB, and any other body 64 KiB. A request's address and headers have up to 32 KiB. A funnel has up to 20 steps and 20 disqualifiers, each with up to 20 filters. A name or an ID has up to 256 bytes. Events and links are kept on disk. A result is worked out on each request, and one for a million people took about 4 seconds and 300 MB. A `one_of` list's length adds nothing to that, but each filter does, and so does each digit of a number that's compared. With all 800 filters, or a number of 60,000 digits, it took about 75 seconds. One that needs over 2 minutes or 2 GiB fails, so ask for fewer days.
+
+A breakdown of a million people who each had a different value took 1.3 to 1.9 times as long as the report. It holds each different value in memory, so with values of 700 bytes it took 2.3 times as long, and 1.1 GB. The 2 GiB also covers its reply, so a million different days fit with 3 steps, but not with 20.
 
 Posting 100,000 events took about a second, whether or not they shared a name and a time. An event is compared with the others that have its `id`, so it took nearly twice as long when 10 applications used all the same ids, names and times, and 13 times as long when 200 did. The first start on a folder from an earlier release rebuilds an index, which took under 2 seconds for a million events.
 
 ## What's proved, and what's tested
 **Proved of the totals and the report,** for any funnel, period, stored events and links. src/meaning.stet defines the terms.
 - Each person counts by their furthest valid attempt among all of their stored events, and nobody who made one is left out. So an abandoned attempt never hides a later one that succeeded.
-- That attempt starts in the period. Its steps are in order, within the time limit and not disqualified, and each uses a different event. No attempt that goes as far gets to a step sooner.
+- That attempt starts in the period. Its steps are in order, within the time limit and not disqualified, and each uses a different event. No attempt that goes as far has an earlier event for any step, going by time and then by arrival.
 - An account's events are its own and its claimed visitors', each just once, and nobody else's. A claimed visitor is never counted beside their account.
 - A step's count is the number of people who reached it, so nobody counts twice. No step has more people than the one before it, and `dropped` is the difference.
 - The delays are the medians of those same attempts, rounded down to a millisecond.
 - The code that works out a result refuses only an unknown funnel or an empty period. The server may still stop it for time or memory.
 - The totals and their refusals depend on nothing but the period, whether the funnel exists, its name, its steps' event names and the counts. So they show nothing more of an ID, a property, a filter or a delay. This doesn't cover how long a reply takes, or its running out of time or memory.
+
+**Proved of a breakdown:**
+- Its outer steps have the report's counts and medians.
+- Each person whom the report counts is in exactly one group or in `other`, with the same attempt, and nobody else is. `other` is left out just when it has nobody. Which group a person is in is only tested.
+- Each list of steps has the counts and medians of just its own people. At every step, their `people` and `dropped` add up to the outer ones.
+- `pending` counts just those who dropped out at that step and have a valid attempt, started in the period, with time left. It's never more than `dropped`, and the whole reply goes by one time.
+- Once the query is read, it refuses only an unknown funnel, an empty period or a step that the funnel lacks.
 
 Those proofs stop at the value that a handler replies with. They take as given whether an event matches a step's name and filters, that working this out never panics, and which moments a period's days stand for.
 
@@ -91,11 +117,12 @@ All of the proofs assume that Stet's store and libraries work as documented.
 
 **Only tested:**
 - Matching an event against filters, the days of a period, reading times with offsets, and the JSON of requests and replies. Tests compare whole replies with a plain model, on generated funnels, events and links, and try times a microsecond to each side of a limit.
+- Which group of a breakdown each person is in, the groups' values and order, `limit`, and the refusals of a bad query. Tests compare whole replies with the model, with the clock a microsecond to each side of a time limit. A script checks that a breakdown takes under three times as long as the report.
 - That a `one_of` list passes just its own values, however a number is written, and that a long list or text in a filter doesn't slow a result.
 - That a batch's events are all recorded, in its order.
 - That an event is saved just once, whichever applications send it, in any order or at once, which values are equal, and which events get 409. Tests compare the replies to generated batches from three applications with a plain model.
 - That a query with an unknown name is refused, on generated queries.
 - That links and funnels are saved as they were posted.
-- Which routes each role may call, and that a viewer changes nothing.
+- Which routes each role may call, including that a viewer can't get a breakdown, and that a viewer changes nothing.
 - That the list of funnels, headers and other refusals tell a viewer nothing more. A test calls every route under two histories that differ in IDs, properties, filters, links and delays, and compares the replies.
 - Keeping what was acknowledged through crashes, power failures, disk faults and requests that race.
