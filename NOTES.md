@@ -1,7 +1,8 @@
 # Notes
 
 ## Open questions about the spec
-None.
+- Should a viewer get a breakdown by `property`? The ticket that opened the route says that they ask as an analyst does, but its groups are a property's values, which rule 12 hides. So they get 403.
+- Should a viewer's breakdown have medians? That ticket asks for "the same layout", but `pending` is all that it adds to what they may see. So rule 7 stands, and the medians are left out.
 
 ## Rules that must always hold
 1. A person counts at most once per step, however many devices, tries or repeated events they have.
@@ -10,12 +11,14 @@ None.
 4. An abandoned first attempt never hides a later one that succeeded. Each person counts by their furthest valid attempt.
 5. Nobody is counted for steps that were out of order, too late or disqualified.
 6. An event or a link that was acknowledged is never lost or changed, so a visitor's activity never moves from one account to another.
-7. A viewer token sees only the totals, and changes nothing.
+7. A viewer token sees only the totals, and changes nothing. Totals are counts, including `pending`, for a period or for each of its days, weeks or months, and never delays.
 8. A different event is never passed over as a repeat, whichever `id` it has.
 9. A result is never given for a query that was partly misspelt.
 10. Each person whom the report counts is in exactly one of a breakdown's groups, or in its `other`. At every step, their `people` and `dropped` add up to the report's.
 11. A step's `pending` is never more than its `dropped`.
 12. A viewer never sees a property's value.
+13. A viewer and an analyst who ask the same thing at the same moment never get different counts for a group.
+14. At every step, the `people` and `dropped` of a viewer's breakdown add up to the totals that they get for that period.
 
 ## Other rules that a user would notice
 - Events are ordered by their own `time`, to the microsecond, and those with the same time by when they arrived, or by their place in a batch.
@@ -34,7 +37,8 @@ None.
 - Names, IDs and texts are compared exactly, including their case. Numbers are compared by exact value, so 1 is 1.0, and neither is "1".
 - A property that's null is the same as one that's missing. A missing property passes only `not_equals` and `is_not_set`.
 - A viewer sees funnels' names and their steps' event names, but not their filters.
-- Viewers get no delays, and small counts aren't hidden from them.
+- Small counts aren't hidden from viewers. So one who keeps asking can see `pending` fall at the moment when one person's time runs out.
+- A viewer's breakdown by `property` gets 403 just where an analyst would get a result, even an empty one. Otherwise it gets the analyst's 400 or 404.
 - A reply's time may depend on how many events are read, including those that the filters leave out.
 - Tokens have no quota, beyond the limits on each request.
 - An unknown query name is refused ahead of a bad value or an unknown funnel. So is a value with no name, as in `?=x`, whose error has no `field`.
