@@ -66,13 +66,13 @@ pub Analyst is verbs.Caller<Text> {
 
 // A caller who may see funnels' names and totals, as an analyst may too. A route that writes can't
 // take one.
-pub check Viewer {}
+pub check Viewer { pub role: Role }
 
 pub Viewer is verbs.Caller<Text> {
   checks = ["viewer"]
   may_write = false
   fn admit(take by: SignedIn<Text>, _given: (), edit _tx: verbs.NoDatabase) -> Viewer {
     require_role(by, [:viewer, :analyst])
-    Viewer {}
+    Viewer { role: if by.role == Int(Role.analyst) { :analyst } else { :viewer } }
   }
 }

@@ -1,4 +1,5 @@
-// The route that divides the people of a report into groups, and gives each group's steps.
+// The route that divides the people of a report into groups, and gives each group's steps. Only an
+// analyst sees delays and a property's values, so a viewer gets just the counts over time.
 part proofs/breakdown
 
 import error
@@ -7,7 +8,7 @@ import json { Json }
 import time { Date }
 import server/http { Request, Response }
 import server/verbs { Verbs }
-import ./access { Analyst }
+import ./access { Role, Viewer }
 import ./attempts { max_steps }
 import ./calendar { Interval }
 import ./event { Name }
@@ -16,9 +17,9 @@ import ./grouping { Limit, Property, reaching }
 import ./meaning { are_delays, is_pending, is_progress, is_split_of, is_total }
 import ./progress { Progress }
 import ./query
-import ./reports { Period, StepReport, step_reports }
+import ./reports { Period, StepReport }
 import ./state { database, State }
-import ./tally
+import ./tally { StepDelays }
 
 pub fn add_routes(edit router: http.Router<Text>) {
   router.with(reports.limits, group => group.read("GET /funnels/:id/breakdown", show))
@@ -64,27 +65,37 @@ data Other { steps: List<Step> }
 data Breakdown is Json { name: Text, steps: List<Step>, groups: List<Group>, other: Other? }
 
 // There may be a million groups, so the JSON is written in the read, which allows long work.
-fn show(_: Analyst, request: Request, id: Str, later: http.Later<Asked>) -> Response {
+fn show(caller: Viewer, request: Request, id: Str, later: http.Later<Asked>) -> Response {
   asked = query.read_strictly(request, later)
   (period, basis) = (Period { from: asked.from, through: asked.through }, asked.basis())
   now = Clock.now()
-  database.read(request, state => http.json_of(200, breakdown_for(state, id, period, basis, now)))
+  database.read(request, state => {
+    http.json_of(200, breakdown_for(state, id, period, basis, now, caller.role))
+  })
 }
 
-fn breakdown_for(state: State, id: Str, period: Period, basis: Basis, now: Moment) -> Breakdown {
+fn breakdown_for(
+  state: State,
+  id: Str,
+  period: Period,
+  basis: Basis,
+  now: Moment,
+  role: Role,
+) -> Breakdown {
   claim succeeds
     == (reports.can_answer(state, id, period)
       and state.funnels.row(id) is some(definition)
-      and basis.suits(definition))
+      and basis.suits(definition)
+      and (role is :analyst or basis is :time(_)))
 
   // The outer steps are the report's. Each of its people is in just one of the other lists of
   // steps.
   claim if succeeds and state.numbers_each_event() and state.funnels.row(id) is some(definition) {
     result.name == definition.name and any reached: Progress {
       is_progress(state, definition, period.opens(), period.closes(), reached)
-        and are_steps_of(result.steps, definition, reached, now)
+        and are_steps_of(result.steps, definition, reached, now, role)
         and any parts: List<Progress> {
-          is_split_of(parts, reached) and result.shows(definition, parts, now)
+          is_split_of(parts, reached) and result.shows(definition, parts, now, role)
         }
     }
   }
@@ -98,33 +109,49 @@ fn breakdown_for(state: State, id: Str, period: Period, basis: Basis, now: Momen
     fail error.with_field(error.bad_request("isn't one of this funnel's steps"), "step")
   }
 
+  // A viewer gets each of an analyst's refusals ahead of their own.
+  period.require_a_day()
+  if role is not :analyst and basis is not :time(_) {
+    fail error.forbidden("only an analyst may group by `property`")
+  }
+
   (funnel, found) = reports.measure(state, id, period)
   chosen = match basis {
     :property(property) => grouping.by_property(state, funnel, found, property)
     :time(interval) => grouping.over_time(found, interval)
   }
 
-  steps = steps_of(funnel, found, now)
+  steps = steps_of(funnel, found, now, role)
   spec measured = (funnel, found)
   parts = chosen.split(found)
   groups = List.filled_by(chosen.shown.size, at => Group {
     value: chosen.shown.value_at(at),
-    steps: steps_of(funnel, parts[at], now),
+    steps: steps_of(funnel, parts[at], now, role),
   })
 
   rest = parts[chosen.shown.size]
-  other: Other? = if rest.is_empty() { none } else { Other { steps: steps_of(funnel, rest, now) } }
+  other: Other? = if rest.is_empty() {
+    none
+  } else {
+    Other { steps: steps_of(funnel, rest, now, role) }
+  }
+
   reply = Breakdown { name: funnel.name, steps, groups, other }
-  proof parts_add_up(reply, measured.0, measured.1, parts, now)
+  proof parts_add_up(reply, measured.0, measured.1, parts, now, role)
   reply
 }
 
-fn steps_of(funnel: Funnel, people: Progress, now: Moment) -> List<Step> {
-  claim are_steps_of(result, funnel, people, now)
+fn steps_of(funnel: Funnel, people: Progress, now: Moment, role: Role) -> List<Step> {
+  claim are_steps_of(result, funnel, people, now, role)
 
-  lines = step_reports(funnel, people)
-  List.filled_by(lines.size, step => Step {
-    report: format.Flat(lines[step]),
+  totals = tally.totals(funnel, people)
+  List.filled_by(totals.size, step => Step {
+    report: format.Flat(StepReport {
+      total: format.Flat(totals[step]),
+      delays: format.Flat(
+        if role is :analyst { tally.delays(step, people) } else { StepDelays {} }
+      ),
+    }),
     pending: tally.pending(funnel, step, people, now),
   })
 }

@@ -47,16 +47,20 @@ fn add_trial() -> Text {
   add_funnel(signup)
 }
 
-fn ask(path: Str, asked: Str) -> Reply { analyst().get("{path}/breakdown?{asked}") }
-
-// The people at each step, as in "2/1/0".
-fn people(part: json.Node) -> Text {
-  part.at("steps").items().map(step => "{step.at("people").int()}").join("/")
+fn ask(path: Str, asked: Str, caller: Str = "ana") -> Reply {
+  client(caller).get("{path}/breakdown?{asked}")
 }
 
+// One of the counts at each step, as in "2/1/0".
+fn counts(part: json.Node, name: Str) -> Text {
+  part.at("steps").items().map(step => "{step.at(name).int()}").join("/")
+}
+
+fn people(part: json.Node) -> Text { counts(part, "people") }
+
 // The people of everyone, and then of each group.
-fn outline(path: Str, asked: Str) -> Text {
-  reply = json.parse(ask(path, asked).body)
+fn outline(path: Str, asked: Str, caller: Str = "ana") -> Text {
+  reply = json.parse(ask(path, asked, caller).body)
   var parts: List<Text> = [people(reply.root())]
   for group in reply.at("groups").items() {
     parts.push("{group.at("value").json()} {people(group)}")
@@ -195,7 +199,7 @@ test "a breakdown is refused for its caller, then its query, and then an unknown
     for asked in ["every=day", "property=campaign", "by=campaign", ""] {
       target = "{path}/breakdown?{asked}"
       expect anonymous().get(target).status() == 401
-      for name in ["vic", "web"] { expect client(name).get(target).status() == 403 }
+      expect client("web").get(target).status() == 403
     }
 
     for funnel in [path[..], "/funnels/unknown"] {
@@ -223,6 +227,91 @@ test "a breakdown is refused for its caller, then its query, and then an unknown
   })
 }
 
+// The trial, once `d` has started a new attempt, and `ann` has claimed `b`.
+fn add_later_trial() -> Text {
+  path = add_trial()
+  post("visitor d", "visit", "2999-01-01T00:00:00Z", `{"campaign":"ads"}`)
+  expect post_link("b", "ann").status() == 201
+  path
+}
+
+test "a viewer gets the counts of each day, week or month, with how many are pending" {
+  with_server(() => {
+    path = add_later_trial()
+    for (asked, expected) in [
+      ("every=day", `6/3/1, "2024-01-29" 2/2/1, "2024-02-01" 4/1/0`),
+      ("every=week", `6/3/1, "2024-01-29" 6/3/1`),
+      ("every=week&property=&step=&limit=", `6/3/1, "2024-01-29" 6/3/1`),
+      ("every=week&through=2024-01-28", `1/1/0, "2024-01-22" 1/1/0`),
+      ("every=month&through=2024-12-31", `6/3/1, "2024-01-01" 2/2/1, "2024-02-01" 4/1/0`),
+      ("every=day&through=2023-12-31", `0/0/0`),
+    ] {
+      expect outline(path, asked, "vic") == expected
+      expect not ask(path, asked, "vic").contains("median")
+    }
+
+    days = json.parse(ask(path, "every=day", "vic").body)
+    expect counts(days.root(), "dropped") == "0/3/2" and counts(days.root(), "pending") == "0/0/1"
+    expect days.at("groups").items().map(day => counts(day, "pending")) == ["0/0/0", "0/0/1"]
+    expect ask(path, "every=month&through=2024-12-31", "vic").body.count(`"pending":0`) == 9
+    totals = client("vic").get("{path}/totals").body
+    expect people(json.parse(totals).root()) == "6/3/1" and not totals.contains("pending")
+  })
+}
+
+test "someone who finishes a later attempt moves to its month, for a viewer as for an analyst" {
+  with_server(() => {
+    path = add_later_trial()
+    post("visitor d", "form", "2999-01-01T00:01:00Z")
+    post("visitor d", "done", "2999-01-01T00:02:00Z")
+    power_loss()
+    start([])
+    for caller in ["ana", "vic"] {
+      expect outline(path, "every=month", caller)
+        == `6/3/2, "2024-01-01" 2/2/1, "2024-02-01" 3/0/0, "2999-01-01" 1/1/1`
+      reply = ask(path, "every=month", caller)
+      expect reply.body.count(`"pending":0`) == 12
+      expect reply.contains("median") == (caller == "ana")
+    }
+  })
+}
+
+test "a viewer can't group by a property, whether or not anyone has it" {
+  with_server(() => {
+    path = add_later_trial()
+    refusal = ask(path, "property=campaign", "vic")
+    expect refusal.status() == 403
+    expect refusal.text_at("error") == client("vic").get("{path}/report").text_at("error")
+    for asked in [
+      "property=plan&step=2", "property=campaign&limit=1", "property=campaign&every=",
+      "%70roperty=campaign", "property=unused", "property=campaign&through=2023-12-31",
+    ] {
+      expect ask(path, asked).status() == 200 and ask(path, asked, "vic").body == refusal.body
+    }
+  })
+}
+
+test "a viewer's bad query or unknown funnel is refused as an analyst's is" {
+  with_server(() => {
+    path = add_later_trial()
+    misspelt = ask(path, "every=day&to=2024-12-31", "vic")
+    expect misspelt.text_at("error") == "unknown_name" and misspelt.text_at("field") == "to"
+    for asked in [
+      "", "by=campaign", "every=day&to=2024-12-31", "every=year", "every=day&limit=5",
+      "every=day&from=2024-02-01&through=2024-01-01", "every=day&from=2024-01-29T09:00:00Z",
+      "every=day&property=campaign", "property=campaign&to=2024-12-31", "property=plan&step=4",
+      "property=campaign&from=2024-02-01&through=2024-01-01",
+    ] {
+      reply = ask(path, asked, "vic")
+      expect reply.status() == 400 and reply.body == ask(path, asked).body
+    }
+
+    for asked in ["every=day", "property=campaign"] {
+      expect ask("/funnels/unknown", asked, "vic").status() == 404
+    }
+  })
+}
+
 test "in any funnel and period, and at any time, a breakdown is the model's" (seed: u64) {
   var rng = random.new(seed)
   case = model.random_case(edit rng)
@@ -236,11 +325,11 @@ test "in any funnel and period, and at any time, a breakdown is the model's" (se
     // The clock is within a microsecond of where an attempt from some event would run out of time.
     started = rng.choice(case.acts)?.time else midnight
     now = started + 1s * case.limit_seconds + 1us * (rng.below(3) - 1)
-    expect json.encode(breakdown_for(state, "f", period, :time(:day), now))
+    expect json.encode(breakdown_for(state, "f", period, :time(:day), now, :analyst))
       == case.breakdown(opens, closes, :day, now)
     for step in 0..case.steps.size {
       size = Property { name: "size", step, limit: 1 + rng.below(4) }
-      expect json.encode(breakdown_for(state, "f", period, :property(size), now))
+      expect json.encode(breakdown_for(state, "f", period, :property(size), now, :analyst))
         == case.breakdown(opens, closes, :size(step + 1, size.limit), now)
     }
   }

@@ -15,7 +15,7 @@ test "each route admits just the roles that it's for" {
   with_server(() => {
     path = add_funnel(one_step)
     (totals, report) = ("{path}/totals", "{path}/report")
-    by_day = "{path}/breakdown?every=day"
+    (by_day, by_plan) = ("{path}/breakdown?every=day", "{path}/breakdown?property=plan")
     for (method, target, body, allowed) in [
       ("POST", "/events", `{"events":[]}`, "web"),
       ("POST", "/links", `{"visitor":"v1","account":"ann"}`, "web"),
@@ -24,7 +24,8 @@ test "each route admits just the roles that it's for" {
       ("GET", path[..], "", "ana"),
       ("GET", totals[..], "", "ana vic"),
       ("GET", report[..], "", "ana"),
-      ("GET", by_day[..], "", "ana"),
+      ("GET", by_day[..], "", "ana vic"),
+      ("GET", by_plan[..], "", "ana"),
       ("PUT", path[..], one_step, "ana"),
       ("DELETE", path[..], "", "ana"),
     ] {
@@ -67,7 +68,7 @@ fn set_up_customer(name: Str) -> Customer {
     people: [analyst(), client("web"), client("vic")],
     refused: [
       (client("vic"), "POST PUT DELETE /*"),
-      (client("vic"), "GET /* except /funnels /funnels/:id/totals /healthz"),
+      (client("vic"), "GET /* except /funnels /funnels/:id/totals /funnels/:id/breakdown /healthz"),
       (client("web"), "/* except /events /links /healthz"),
     ],
   }

@@ -34,6 +34,10 @@ const latest = Moment.from_seconds(500_000_000_000)
 pub fn Period.opens(self) -> Moment { @from?.start_of_day() else earliest }
 pub fn Period.closes(self) -> Moment { @through.map(day => day.start_of_day() + 24h) else latest }
 
+pub fn Period.require_a_day(self) {
+  if @opens() >= @closes() { fail error.bad_request("`from` is after `through`") }
+}
+
 // There's such a funnel, and the period has at least one day.
 pub spec fn can_answer(state: State, id: Str, period: Period) -> Bool {
   state.funnels.row(id) is not none and period.opens() < period.closes()
@@ -48,9 +52,8 @@ pub fn measure(state: State, id: Str, period: Period) -> (Funnel, Progress) {
   }
 
   definition = error.found(state.funnels.get(id))
-  (opens, closes) = (period.opens(), period.closes())
-  if opens >= closes { fail error.bad_request("`from` is after `through`") }
-  (definition, progress.in_funnel(state, definition, opens, closes))
+  period.require_a_day()
+  (definition, progress.in_funnel(state, definition, period.opens(), period.closes()))
 }
 
 pub data Totals is Json { name: Text, steps: List<StepTotal> }
@@ -115,7 +118,7 @@ fn report_for(state: State, id: Str, period: Period) -> Report {
   Report { name: funnel.name, steps: step_reports(funnel, found) }
 }
 
-pub fn step_reports(funnel: Funnel, found: Progress) -> List<StepReport> {
+fn step_reports(funnel: Funnel, found: Progress) -> List<StepReport> {
   claim result.size == funnel.steps.size
   claim every step, line in result {
     is_total(funnel, found, step, line.total.value) and are_delays(found, step, line.delays.value)

@@ -2,12 +2,12 @@
 part of breakdown
 
 // Each part is a group, except that the last is `other`, which is left out just if it's empty.
-spec fn Breakdown.shows(self, funnel: Funnel, parts: [Progress], now: Moment) -> Bool {
+spec fn Breakdown.shows(self, funnel: Funnel, parts: [Progress], now: Moment, role: Role) -> Bool {
   if parts.size != @groups.size + 1 { return false }
   rest = parts[@groups.size]
-  every at, group in @groups { are_steps_of(group.steps, funnel, parts[at], now) }
+  every at, group in @groups { are_steps_of(group.steps, funnel, parts[at], now, role) }
     and (@other is none) == rest.is_empty()
-    and if @other is some(other) { are_steps_of(other.steps, funnel, rest, now) }
+    and if @other is some(other) { are_steps_of(other.steps, funnel, rest, now, role) }
 }
 
 spec fn Breakdown.adds_up_at(self, at: Int) -> Bool {
@@ -25,16 +25,27 @@ spec fn dropped_at(steps: [Step], at: Int) -> Int {
   if steps.get(at) is some(step) { step.total().dropped } else { 0 }
 }
 
-// These steps are worked out from just these people.
-spec fn are_steps_of(steps: [Step], funnel: Funnel, people: Progress, now: Moment) -> Bool {
+// These steps are worked out from just these people. Only an analyst's have delays.
+spec fn are_steps_of(
+  steps: [Step],
+  funnel: Funnel,
+  people: Progress,
+  now: Moment,
+  role: Role,
+) -> Bool {
   steps.size == funnel.steps.size and every at, step in steps {
     is_total(funnel, people, at, step.total())
-      and are_delays(people, at, step.report.value.delays.value)
       and is_pending(funnel, people, at, now, step.pending)
+      and if role is :analyst {
+        are_delays(people, at, step.delays())
+      } else {
+        step.delays() == StepDelays {}
+      }
   }
 }
 
 spec fn Step.total(self) -> tally.StepTotal { @report.value.total.value }
+spec fn Step.delays(self) -> StepDelays { @report.value.delays.value }
 
 proof fn parts_add_up(
   reply: Breakdown,
@@ -42,8 +53,10 @@ proof fn parts_add_up(
   reached: Progress,
   parts: [Progress],
   now: Moment,
+  role: Role,
 ) {
-  require are_steps_of(reply.steps, funnel, reached, now), reply.shows(funnel, parts, now)
+  require are_steps_of(reply.steps, funnel, reached, now, role),
+    reply.shows(funnel, parts, now, role)
   require every step: Int {
     parts.sum(part => reaching(part, step)) == reaching(reached, step)
   }
