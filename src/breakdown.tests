@@ -326,11 +326,54 @@ test "in any funnel and period, and at any time, a breakdown is the model's" (se
     started = rng.choice(case.acts)?.time else midnight
     now = started + 1s * case.limit_seconds + 1us * (rng.below(3) - 1)
     expect json.encode(breakdown_for(state, "f", period, :time(:day), now, :analyst))
-      == case.breakdown(opens, closes, :day, now)
+      == case.breakdown(opens, closes, :day, now, has_delays: true)
+    expect json.encode(breakdown_for(state, "f", period, :time(:day), now, :viewer))
+      == case.breakdown(opens, closes, :day, now, has_delays: false)
     for step in 0..case.steps.size {
       size = Property { name: "size", step, limit: 1 + rng.below(4) }
       expect json.encode(breakdown_for(state, "f", period, :property(size), now, :analyst))
-        == case.breakdown(opens, closes, :size(step + 1, size.limit), now)
+        == case.breakdown(opens, closes, :size(step + 1, size.limit), now, has_delays: true)
+      expect breakdown_for(state, "f", period, :property(size), now, :viewer) fails error.Error {
+        status: 403,
+        ..,
+      }
+    }
+  }
+}
+
+fn remove_delays(edit steps: List<Step>) {
+  steps = steps.map(step => Step {
+    ..step,
+    report: format.Flat(StepReport { ..step.report.value, delays: format.Flat(StepDelays {}) }),
+  })
+}
+
+test "any viewer's breakdown is the analyst's without delays, and adds up to the totals" (
+  seed: u64,
+) {
+  var rng = random.new(seed)
+  var case = model.random_case(edit rng)
+
+  // These days put some events on each side of the start of a week, and of a month.
+  for edit act in case.acts { act.time += 24h * [-1, 0, 2][rng.below(3)] }
+
+  var state = stored(case)
+  state.funnels.insert("f", json.decode<Funnel>(case.funnel_json()))
+  now = rng.choice(case.acts)?.time else midnight
+  day = Date.of(2027, 1, 1 + rng.below(4))
+  for period in [Period {}, Period { from: day }, Period { through: day }] {
+    totals = reports.totals_for(state, "f", period)
+    for interval in Interval.all {
+      seen = breakdown_for(state, "f", period, :time(interval), now, :viewer)
+      var full = breakdown_for(state, "f", period, :time(interval), now, :analyst)
+      remove_delays(edit full.steps)
+      for edit group in full.groups { remove_delays(edit group.steps) }
+      expect json.encode(seen) == json.encode(full)
+      for at, total in totals.steps {
+        parts = seen.groups.map(group => group.steps[at].report.value.total.value)
+        expect parts.sum(part => part.people) == total.people
+        expect parts.sum(part => part.dropped) == total.dropped
+      }
     }
   }
 }
@@ -339,9 +382,13 @@ test "a breakdown that races an event and a link counts each of those whole or n
   with_server(() => {
     path = add_funnel(signup)
     post("visitor v1", "visit", "2024-01-01T09:00:00Z", `{"n":1}`)
-    _ = simulate(only: [], () => tasks.map_index(3, caller => match caller {
+    _ = simulate(only: [], () => tasks.map_index(4, caller => match caller {
       0 => post("account ann", "visit", "2024-01-01T08:00:00Z", `{"n":2}`)
       1 => { expect post_link("v1", "ann").status() == 201 }
+      2 => {
+        expect outline(path, "every=day", "vic") is `1/0/0, "2024-01-01" 1/0/0`
+          | `2/0/0, "2024-01-01" 2/0/0`
+      }
       else => {
         expect outline(path, "property=n") is "1/0/0, 1 1/0/0" | "2/0/0, 1 1/0/0, 2 1/0/0"
           | "1/0/0, 2 1/0/0"

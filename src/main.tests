@@ -143,6 +143,11 @@ test "a viewer can't tell apart two histories that have the same totals" {
       "{path}/totals?from=2027-01-01T01:00:00Z",
       "{path}/totals?to=2027-01-01",
       "{path}/totals?property=plan",
+      "{path}/breakdown?every=day",
+      "{path}/breakdown?every=week&from=2027-01-01",
+      "{path}/breakdown?every=month&through=2027-01-01",
+      "{path}/breakdown?every=day&property=plan",
+      "{path}/breakdown?property=&property=plan",
       "{path}/breakdown?property=plan",
       "{path}/breakdown?property=email&step=2",
     ])

@@ -241,8 +241,15 @@ fn Tries.value(self, by: By) -> Text {
   }
 }
 
-// The body of the reply to /breakdown.
-pub fn Case.breakdown(self, opens: Moment, closes: Moment, by: By, now: Moment) -> Text {
+// The body of an analyst's reply to /breakdown, or without the delays, of a viewer's.
+pub fn Case.breakdown(
+  self,
+  opens: Moment,
+  closes: Moment,
+  by: By,
+  now: Moment,
+  has_delays: Bool,
+) -> Text {
   everyone = @tries(opens, closes).values()
   var groups = everyone.group_by(tries => tries.value(by)).entry_list(), other = ""
   groups.sort_by(group => group.key)
@@ -250,10 +257,11 @@ pub fn Case.breakdown(self, opens: Moment, closes: Moment, by: By, now: Moment) 
     groups.sort_by(group => -group.value.size)
     if groups.size > limit {
       pooled = groups.split_off(limit).flat_map(group => group.value)
-      other = ",\"other\":\{{@steps_json(pooled, true, now)}}"
+      other = ",\"other\":\{{@steps_json(pooled, has_delays, now)}}"
     }
   }
 
-  shown = groups.map(group => "\{\"value\":{group.key},{@steps_json(group.value, true, now)}}")
-  "\{\"name\":\"f\",{@steps_json(everyone, true, now)},\"groups\":[{shown.join(",")}]{other}}"
+  shown =
+    groups.map(group => "\{\"value\":{group.key},{@steps_json(group.value, has_delays, now)}}")
+  "\{\"name\":\"f\",{@steps_json(everyone, has_delays, now)},\"groups\":[{shown.join(",")}]{other}}"
 }
