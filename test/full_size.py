@@ -154,9 +154,9 @@ def long_filters_are_as_quick_as_none():
         check_is_quick(f"{op} on {name} to disqualify", add_funnel([{"event": "never"}], 1, [filtered]), 0, plain)
 
 
-def timed(path):
+def timed(who, path):
     began = time.monotonic()
-    reply = call("ana", "GET", path)
+    reply = call(who, "GET", path)
     return reply, time.monotonic() - began
 
 
@@ -166,22 +166,23 @@ def people_who_each_have_their_own_value():
               for n in range(1, PEOPLE)])
     post_all([event("land", "visitor", "l0", 0, text="t", rising=0, falling=-0.5, huge=-10**4000 - 1)])
     path = add_funnel([{"event": "land"}, {"event": "never"}], 600)
-    for query, first, shown in [
-        ("property=text", "t", 20),
-        ("property=rising&limit=1000", 0, 1000),
-        ("property=falling&limit=1000", 0.5 - PEOPLE, 1000),
-        ("property=huge&limit=1", float("-inf"), 1),  # Python reads it as a float.
-        ("property=text&step=2", None, 1),
-        ("every=day", "2027-01-01", (PEOPLE - 1) // 86_400 + 1),
+    for who, query, first, shown in [
+        ("ana", "property=text", "t", 20),
+        ("ana", "property=rising&limit=1000", 0, 1000),
+        ("ana", "property=falling&limit=1000", 0.5 - PEOPLE, 1000),
+        ("ana", "property=huge&limit=1", float("-inf"), 1),  # Python reads it as a float.
+        ("ana", "property=text&step=2", None, 1),
+        ("ana", "every=day", "2027-01-01", (PEOPLE - 1) // 86_400 + 1),
+        ("vic", "every=day", "2027-01-01", (PEOPLE - 1) // 86_400 + 1),
     ]:
         for _ in range(5):  # The machine may be busy.
-            _, plain = timed(f"{path}/report")
-            reply, took = timed(f"{path}/breakdown?{query}")
+            _, plain = timed("ana", f"{path}/report")
+            reply, took = timed(who, f"{path}/breakdown?{query}")
             if took < 3 * plain + 0.05:
                 break
         else:
-            raise AssertionError(f"{took:.2f} s for {query}, and {plain:.2f} s for the report")
-        print(f"{query}: {took:.2f} s, and {plain:.2f} s for the report")
+            raise AssertionError(f"{took:.2f} s for {who}'s {query}, and {plain:.2f} s for the report")
+        print(f"{who}'s {query}: {took:.2f} s, and {plain:.2f} s for the report")
         assert (reply["groups"][0]["value"], len(reply["groups"])) == (first, shown), query
         parts = reply["groups"] + ([reply["other"]] if "other" in reply else [])
         assert sum(part["steps"][0]["people"] for part in parts) == PEOPLE, query
