@@ -11,7 +11,7 @@ import server/verbs { Verbs }
 import ./access { Role, Viewer }
 import ./attempts { max_steps }
 import ./calendar { Interval }
-import ./event { Name }
+import ./event { Name, Person }
 import ./funnel { Funnel }
 import ./grouping { Limit, Property, reaching }
 import ./meaning { are_delays, is_pending, is_progress, is_split_of, is_total }
@@ -103,6 +103,13 @@ fn breakdown_for(
   // At every step, the parts add up to the whole.
   claim if succeeds {
     every at in 0..result.steps.size { result.adds_up_at(at) }
+  }
+
+  // Nobody but an analyst is shown a delay.
+  claim if succeeds and role is not :analyst {
+    has_no_delay(result.steps)
+      and has_no_delay(result.other?.steps else [])
+      and every group in result.groups { has_no_delay(group.steps) }
   }
 
   if not basis.suits(error.found(state.funnels.get(id))) {

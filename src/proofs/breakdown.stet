@@ -44,6 +44,12 @@ spec fn are_steps_of(
   }
 }
 
+spec fn has_no_delay(steps: [Step]) -> Bool {
+  every step in steps {
+    step.delays().median_ms_since_previous is none and step.delays().median_ms_since_start is none
+  }
+}
+
 spec fn Step.total(self) -> tally.StepTotal { @report.value.total.value }
 spec fn Step.delays(self) -> StepDelays { @report.value.delays.value }
 
@@ -89,4 +95,67 @@ proof fn groups_add_up(groups: [Group], parts: [Progress], at: Int) {
   if not groups.is_empty() {
     groups_add_up(groups[..groups.size - 1], parts[..parts.size - 1], at)
   }
+}
+
+// Whenever a viewer gets totals, they get a breakdown whose parts add up to them. Nothing calls
+// this.
+pub fn adds_up_to_totals(
+  state: State,
+  id: Str,
+  period: Period,
+  interval: Interval,
+  now: Moment,
+) -> ProofOnly<Bool> fails nothing {
+  proved require state.numbers_each_event()
+  claim result
+
+  totals = reports.totals_for(state, id, period) catch _ { return proof_only(true) }
+  seen = breakdown_for(state, id, period, :time(interval), now, :viewer) catch _ {
+    return proof_only(false)
+  }
+
+  proof if state.funnels.row(id) is some(definition) {
+    counts_are_settled(state, definition, period.opens(), period.closes())
+  }
+
+  proof_only(
+    seen.steps.size == totals.steps.size and every at,
+    total in totals.steps {
+      seen.steps[at].total() == total and seen.adds_up_at(at)
+    },
+  )
+}
+
+// The stored events leave no choice of how many people reached each step.
+proof fn counts_are_settled(state: State, funnel: Funnel, opens: Moment, closes: Moment) {
+  claim every one: Progress {
+    every other: Progress {
+      every step: Int {
+        if is_progress(state, funnel, opens, closes, one)
+            and is_progress(state, funnel, opens, closes, other) {
+          reaching(one, step) == reaching(other, step)
+        }
+      }
+    }
+  } by {
+    prove every person: Person {
+      one.get(person)?.attempt.size == other.get(person)?.attempt.size
+    }
+
+    reach_alike(one, other, step)
+  }
+}
+
+proof fn reach_alike(one: Progress, other: Progress, step: Int) {
+  require every person: Person {
+    one.get(person)?.attempt.size == other.get(person)?.attempt.size
+  }
+
+  claim reaching(one, step) == reaching(other, step)
+
+  prove is_permutation(one.keys(), other.keys())
+  prove reaching(one, step)
+    == one.keys().count(person => (one.get(person)?.attempt.size else 0) > step)
+  prove reaching(other, step)
+    == other.keys().count(person => (one.get(person)?.attempt.size else 0) > step)
 }
