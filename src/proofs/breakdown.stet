@@ -118,12 +118,11 @@ pub fn adds_up_to_totals(
     counts_are_settled(state, definition, period.opens(), period.closes())
   }
 
-  proof_only(
-    seen.steps.size == totals.steps.size and every at,
-    total in totals.steps {
-      seen.steps[at].total() == total and seen.adds_up_at(at)
-    },
-  )
+  spec agrees = every at, total in totals.steps {
+    seen.steps.get(at)?.total() == total and seen.adds_up_at(at)
+  }
+
+  proof_only(seen.steps.size == totals.steps.size and agrees)
 }
 
 // The stored events leave no choice of how many people reached each step.
@@ -138,10 +137,6 @@ proof fn counts_are_settled(state: State, funnel: Funnel, opens: Moment, closes:
       }
     }
   } by {
-    prove every person: Person {
-      one.get(person)?.attempt.size == other.get(person)?.attempt.size
-    }
-
     reach_alike(one, other, step)
   }
 }
