@@ -118,8 +118,12 @@ pub fn adds_up_to_totals(
     counts_are_settled(state, definition, period.opens(), period.closes())
   }
 
+  // Both replies count the same people, so their other numbers agree too.
+  prove seen.steps.size == totals.steps.size
+    and every at, total in totals.steps { seen.steps[at].total().people == total.people }
+
   spec agrees = every at, total in totals.steps {
-    seen.steps.get(at)?.total() == total and seen.adds_up_at(at)
+    seen.steps[at].total() == total and seen.adds_up_at(at)
   }
 
   proof_only(seen.steps.size == totals.steps.size and agrees)
