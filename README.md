@@ -1,6 +1,6 @@
 # Signup Funnel Counter
 
-An HTTP service that counts how many people complete ordered steps within a time limit. Applications post events, and link anonymous visitors to the accounts that claim them. Analysts define funnels, and get each step's count and median delays, for everyone or broken down by a property or over time. Viewers get just the counts.
+An HTTP service that counts how many people complete ordered steps within a time limit. Applications post events, and link anonymous visitors to the accounts that claim them. Analysts define funnels, and get each step's count and median delays, for everyone or broken down by a property or over time. Viewers get just the counts, for everyone or over time.
 
 ## Running it
 Build it with `stet build`, which writes tmp/main. Then start it with the tokens of each role:
@@ -30,6 +30,14 @@ The last of those prints:
 
     {"name":"Signup","steps":[{"event":"visit","people":2,"dropped":0},{"event":"signed_up","people":1,"dropped":1,"median_ms_since_previous":120000,"median_ms_since_start":120000}]}
 
+A viewer can get a weekly trend in one request:
+
+    call $VIEWER "/funnels/$ID/breakdown?every=week&from=2027-01-01"
+
+That has the steps for everyone, and then for each week:
+
+    {"name":"Signup","steps":[…],"groups":[{"value":"2027-01-04","steps":[{"event":"visit","people":2,"dropped":0,"pending":0},{"event":"signed_up","people":1,"dropped":1,"pending":0}]}]}
+
 ## The API
 | Route | Who | What it does |
 |-|-|-|
@@ -40,12 +48,12 @@ The last of those prints:
 | `GET /funnels` | analyst, viewer | Lists ids and names, 100 at a time. Pass `next` back as `?cursor=` |
 | `GET /funnels/:id/totals` | analyst, viewer | For each step, the `people` who reached it, and how many `dropped` out just before it |
 | `GET /funnels/:id/report` | analyst | The same, with the median delays of those who reached each step after the first |
-| `GET /funnels/:id/breakdown` | analyst | The report for everyone and for each group of them, with how many may still go on |
+| `GET /funnels/:id/breakdown` | analyst, viewer | The report for everyone and for each group of them, with how many may still go on. A viewer can only group over time, and gets no delays |
 | `GET /healthz` | anyone | Says that it's up |
 
 All three results take `from` and `through`, which are optional days in UTC. They count the attempts that started on those days, whenever they ended. An error is JSON, with an `error` code, a `message` and often a `field`.
 
-The results and the list of funnels refuse any query name that they don't take, with or without a value, and case matters. The reply is 400, with the `error` `unknown_name` and one such name as its `field`. A 401 or a 403 comes first. The other routes ignore a query.
+The results and the list of funnels refuse any query name that they don't take, with or without a value, and case matters. The reply is 400, with the `error` `unknown_name` and one such name as its `field`. A 401, or a 403 for a role that can't use the route, comes first. The other routes ignore a query.
 
 **An event** has an `id`, a `name`, an RFC 3339 `time`, and either a `visitor` or an `account`. Its optional `properties` are texts, numbers and booleans.
 
@@ -79,11 +87,12 @@ The results and the list of funnels refuse any query name that they don't take, 
 - A property's largest groups come first. Ties go `false`, `true`, numbers ascending, texts by their bytes, and `null`.
 - The outer `steps` are for everyone. Each list of steps has the report's fields, worked out from just its own people, and their `people` and `dropped` add up to the report's.
 - Each step also has `pending`, which is how many of its `dropped` may still go on. That's anyone with a valid attempt that started in the period and has time left by the server's clock, even if it isn't the one that they count by.
+- **A viewer** gets the same groups and counts for `every` as an analyst, including `pending`, but no medians. They get 403 for `property`, since its groups would show a property's values.
 - **A day's group can be smaller than that day's own report.** Say that someone visits on Monday and gives up, and then visits again on Tuesday and signs up. A report for Monday alone counts them, and so does one for Tuesday. A breakdown of both days counts them once, under Tuesday, since that attempt went further. That's why the groups add up and daily reports don't. It's also why a day's group can shrink when its people come back, or when you ask for a longer period.
 
 **Limits.** A batch has up to 1,000 events in 1 MiB, and any other body 64 KiB. A request's address and headers have up to 32 KiB. A funnel has up to 20 steps and 20 disqualifiers, each with up to 20 filters. A name or an ID has up to 256 bytes. Events and links are kept on disk. A result is worked out on each request, and one for a million people took about 4 seconds and 300 MB. A `one_of` list's length adds nothing to that, but each filter does, and so does each digit of a number that's compared. With all 800 filters, or a number of 60,000 digits, it took about 75 seconds. One that needs over 2 minutes or 2 GiB fails, so ask for fewer days.
 
-A breakdown of a million people who each had a different value took 1.3 to 1.9 times as long as the report. It holds each different value in memory, so with values of 700 bytes it took 2.3 times as long, and 1.1 GB. The 2 GiB also covers its reply, so a million different days fit with 3 steps, but not with 20.
+A breakdown of a million people who each had a different value took 1.3 to 1.9 times as long as the report. It holds each different value in memory, so with values of 700 bytes it took 2.3 times as long, and 1.1 GB. The 2 GiB also covers its reply, so a million different days fit with 3 steps, but not with 20. A viewer's breakdown costs about as much as an analyst's.
 
 Posting 100,000 events took about a second, whether or not they shared a name and a time. An event is compared with the others that have its `id`, so it took nearly twice as long when 10 applications used all the same ids, names and times, and 13 times as long when 200 did. The first start on a folder from an earlier release rebuilds an index, which took under 2 seconds for a million events.
 
@@ -98,13 +107,15 @@ Posting 100,000 events took about a second, whether or not they shared a name an
 - The totals and their refusals depend on nothing but the period, whether the funnel exists, its name, its steps' event names and the counts. So they show nothing more of an ID, a property, a filter or a delay. This doesn't cover how long a reply takes, or its running out of time or memory.
 
 **Proved of a breakdown:**
-- Its outer steps have the report's counts and medians.
+- Its outer steps have the report's counts, and for an analyst its medians.
 - Each person whom the report counts is in exactly one group or in `other`, with the same attempt, and nobody else is. `other` is left out just when it has nobody. Which group a person is in is only tested.
-- Each list of steps has the counts and medians of just its own people. At every step, their `people` and `dropped` add up to the outer ones.
+- Each list of steps has the counts of just its own people, and for an analyst their medians. At every step, their `people` and `dropped` add up to the outer ones.
 - `pending` counts just those who dropped out at that step and have a valid attempt, started in the period, with time left. It's never more than `dropped`, and the whole reply goes by one time.
-- Once the query is read, it refuses only an unknown funnel, an empty period or a step that the funnel lacks.
+- A viewer never gets a breakdown by a property, and none of their steps has a median.
+- Whenever there are totals for a period, a viewer gets a breakdown of it by day, week or month. From the same stored data, its `people` and `dropped` add up to those totals at every step.
+- Once the query is read, it refuses only an unknown funnel, an empty period, a step that the funnel lacks or a viewer's `property`.
 
-Those proofs stop at the value that a handler replies with. They take as given whether an event matches a step's name and filters, that working this out never panics, and which moments a period's days stand for.
+Those proofs stop at the value that a handler replies with. They take as given the caller's role, whether an event matches a step's name and filters, that working this out never panics, and which moments a period's days stand for.
 
 **Proved of what's saved:**
 - No route changes or removes a saved event or link. This is also checked on every write.
@@ -118,11 +129,12 @@ All of the proofs assume that Stet's store and libraries work as documented.
 **Only tested:**
 - Matching an event against filters, the days of a period, reading times with offsets, and the JSON of requests and replies. Tests compare whole replies with a plain model, on generated funnels, events and links, and try times a microsecond to each side of a limit.
 - Which group of a breakdown each person is in, the groups' values and order, `limit`, and the refusals of a bad query. Tests compare whole replies with the model, with the clock a microsecond to each side of a time limit. A script checks that a breakdown takes under three times as long as the report.
+- That a viewer and an analyst get the same groups, with the same counts, on generated funnels and events.
 - That a `one_of` list passes just its own values, however a number is written, and that a long list or text in a filter doesn't slow a result.
 - That a batch's events are all recorded, in its order.
 - That an event is saved just once, whichever applications send it, in any order or at once, which values are equal, and which events get 409. Tests compare the replies to generated batches from three applications with a plain model.
 - That a query with an unknown name is refused, on generated queries.
 - That links and funnels are saved as they were posted.
-- Which routes each role may call, including that a viewer can't get a breakdown, and that a viewer changes nothing.
-- That the list of funnels, headers and other refusals tell a viewer nothing more. A test calls every route under two histories that differ in IDs, properties, filters, links and delays, and compares the replies.
+- Which role a token has, which routes each role may call, and that a viewer changes nothing.
+- That the list of funnels, the rest of a breakdown, headers and other refusals tell a viewer nothing more. A test calls every route under two histories that differ in IDs, properties, filters, links and delays, and compares the replies.
 - Keeping what was acknowledged through crashes, power failures, disk faults and requests that race.
