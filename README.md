@@ -99,28 +99,33 @@ Posting 100,000 events took about a second, whether or not they shared a name an
 ## What's proved, and what's tested
 **Proved of the totals and the report,** for any funnel, period, stored events and links. src/meaning.stet defines the terms.
 - Each person counts by their furthest valid attempt among all of their stored events, and nobody who made one is left out. So an abandoned attempt never hides a later one that succeeded.
-- That attempt starts in the period. Its steps are in order, within the time limit and not disqualified, and each uses a different event. No attempt that goes as far has an earlier event for any step, going by time and then by arrival.
+- That attempt starts in the period. Its steps are in order, within the time limit and not disqualified, and each uses a different stored event.
+- Of the attempts that go equally far, the one that counts has the earliest event for each step. Equal times go by arrival.
 - An account's events are its own and its claimed visitors', each just once, and nobody else's. A claimed visitor is never counted beside their account.
 - A step's count is the number of people who reached it, so nobody counts twice. No step has more people than the one before it, and `dropped` is the difference.
 - The delays are the medians of those same attempts, rounded down to a millisecond.
-- The code that works out a result refuses only an unknown funnel or an empty period. The server may still stop it for time or memory.
-- The totals and their refusals depend on nothing but the period, whether the funnel exists, its name, its steps' event names and the counts. So they show nothing more of an ID, a property, a filter or a delay. This doesn't cover how long a reply takes, or its running out of time or memory.
+- They're refused only for an unknown funnel, or a `from` that's after `through`.
+- `/totals` gives away only whether the funnel exists, its name, its steps' event names and the counts. That doesn't cover how long a reply takes. It isn't proved of a viewer's breakdown, whose `pending` can show someone who keeps asking when one person's time runs out.
 
 **Proved of a breakdown:**
 - Its outer steps have the report's counts, and for an analyst its medians.
-- Each person whom the report counts is in exactly one group or in `other`, with the same attempt, and nobody else is. `other` is left out just when it has nobody. Which group a person is in is only tested.
-- Each list of steps has the counts of just its own people, and for an analyst their medians. At every step, their `people` and `dropped` add up to the outer ones.
-- `pending` counts just those who dropped out at that step and have a valid attempt, started in the period, with time left. It's never more than `dropped`, and the whole reply goes by one time.
-- A viewer never gets a breakdown by a property, and none of their steps has a median.
-- Whenever there are totals for a period, a viewer gets a breakdown of it by day, week or month. From the same stored data, its `people` and `dropped` add up to those totals at every step.
-- Once the query is read, it refuses only an unknown funnel, an empty period, a step that the funnel lacks or a viewer's `property`.
+- Each person whom the report counts is in exactly one group or in `other`, with the same attempt, and nobody else is. `other` is left out just when it has nobody. Which group a person is in, and each group's `value`, are only tested.
+- Each group, and `other`, has the counts of just its own people, and for an analyst their medians. At every step, their `people` and `dropped` add up to the outer ones.
+- A step's `pending` counts those who dropped out just before it and have a valid attempt, started in the period, with time left. It's never more than `dropped`, and the whole reply goes by one reading of the clock.
+- A viewer never gets a median, and is refused if they ask to group by a property. That their groups show only dates, and never a property's value, is only tested.
+- A viewer's `people` and `dropped` add up to the totals for that period at every step, if nothing was saved between the two requests.
+- It's refused only where the totals are, or for a `step` that the funnel lacks, or for a viewer's `property`.
 
-Those proofs stop at the value that a handler replies with. They take as given the caller's role, whether an event matches a step's name and filters, that working this out never panics, and which moments a period's days stand for.
+**What those proofs leave out:**
+- A request can still fail. It may run out of time or memory, and nothing proves that it can't panic. A breakdown needs more memory than the totals, so it can fail where they don't.
+- They start once the caller's role and the query have been read, and stop before the reply is written as JSON.
+- They take as given whether an event matches a step or a disqualifier, which moments a period's days stand for, and the check that a funnel has the `step` that's asked for.
 
 **Proved of what's saved:**
 - No route changes or removes a saved event or link. This is also checked on every write.
-- When an event is recorded, it's saved with the name, time, person, ID and properties that were posted. It's only passed over as a repeat if one with the same ID, name, time, person and properties is stored. That takes as given whether two values are equal, as 1 and 1.0 are.
-- No route gives two events the same place in the order of arrival, which the proofs of the results rely on. That's proved from an empty store on, and nothing checks it of a folder that's opened.
+- When an event is recorded, it's saved with the name, time, person, ID and properties that were posted.
+- An event is only passed over as a repeat if one with the same ID, name, time, person and properties is stored. That every repeat is caught, and which values are equal, are only tested.
+- No route gives two events the same place in the order of arrival, which the proofs of the results rely on. That holds for a data folder that only this server has written, and isn't checked when one is opened.
 
 All of the proofs assume that Stet's store and libraries work as documented.
 
@@ -136,5 +141,5 @@ All of the proofs assume that Stet's store and libraries work as documented.
 - That a query with an unknown name is refused, on generated queries.
 - That links and funnels are saved as they were posted.
 - Which role a token has, which routes each role may call, and that a viewer changes nothing.
-- That the list of funnels, the rest of a breakdown, headers and other refusals tell a viewer nothing more. A test calls every route under two histories that differ in IDs, properties, filters, links and delays, and compares the replies.
+- That a breakdown, the list of funnels, headers and refusals show a viewer no person's ID, property, filter or delay. A test calls every route under two histories that differ in IDs, properties, filters, links and delays, and compares the replies.
 - Keeping what was acknowledged through crashes, power failures, disk faults and requests that race.
