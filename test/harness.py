@@ -1,4 +1,5 @@
 """Starts the built server and calls it, for the scripts beside this file."""
+import contextlib
 import datetime
 import http.client
 import json
@@ -27,11 +28,22 @@ def call(who, method, path, body=None, status=200):
     return json.loads(text)
 
 
-def start_server():
+def start_server(**settings):
     with open("server.log", "a") as log:
-        server = subprocess.Popen([os.environ["PROGRAM"]], env=SETTINGS, stdout=subprocess.PIPE, stderr=log)
+        environment = {**SETTINGS, **settings}
+        server = subprocess.Popen([os.environ["PROGRAM"]], env=environment, stdout=subprocess.PIPE, stderr=log)
     assert server.stdout.readline().startswith(b"ready"), open("server.log").read()
     return server
+
+
+@contextlib.contextmanager
+def running(**settings):
+    server = start_server(**settings)
+    try:
+        yield
+    finally:
+        server.kill()
+        server.wait()
 
 
 def event(name, kind, who, second, **properties):
