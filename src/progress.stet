@@ -52,6 +52,11 @@ fn read_hits(state: State, definition: Funnel, terms: Terms) -> Histories {
 
   claim if state.numbers_each_event() { has_each_once(result) }
 
+  // Nothing is held for someone whose events all come after the period.
+  claim every source, _ in result {
+    any hit in history_of(state, definition, owner(state, source)) { hit.time < terms.closes }
+  }
+
   var hits = Histories()
   spec var seen = SpecSet<EventKey>()  // the keys that have been read
   names = definition.event_names()
