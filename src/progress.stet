@@ -8,7 +8,9 @@ import ./funnel { Funnel }
 import ./meaning {
   history_of, is_attempt, is_furthest, is_last_start, is_progress, is_standing, owner,
 }
+import ./people { Histories, People }
 import ./state { Event, EventKey, State }
+import ./strangers { Strangers }
 
 // Where one person stands. `attempt` is their furthest valid one, as the event for each step that
 // it reached. `last_start` is when their latest valid attempt started, which may be another one.
@@ -27,9 +29,9 @@ pub fn in_funnel(state: State, definition: Funnel, opens: Moment, closes: Moment
 
   time_limit = Duration.from_seconds(definition.time_limit_seconds)
   terms = Terms { step_count: definition.steps.size, time_limit, opens, closes }
-  joined = join_claimed(state, read_hits(state, definition, terms))
-  spec histories = joined
-  progress = of_each(joined, terms)
+  gathered = read_hits(state, definition, terms)
+  spec histories = gathered
+  progress = of_each(gathered, terms)
   proof if state.numbers_each_event() {
     furthest_among_stored(state, definition, terms, histories, progress)
   }
@@ -37,140 +39,133 @@ pub fn in_funnel(state: State, definition: Funnel, opens: Moment, closes: Moment
   progress
 }
 
-// Each person's events, in any order.
-type Histories = Map<Person, List<Hit>>
-
-// Reads just the events that could be part of an attempt, under whoever they were posted for.
+// Reads just the events that could be part of an attempt. The period's come first, since they say
+// whose later ones are needed.
 fn read_hits(state: State, definition: Funnel, terms: Terms) -> Histories {
+  claim every person, _ in result { not is_claimed(state, person) }
+  claim has_all_needed(result, state, definition, terms)
+  claim if state.numbers_each_event() {
+    every _, hits in result { has_no_repeat(hits) }
+  }
+
+  // Nothing is held for someone whose events all come after the period.
+  claim every person, _ in result {
+    any hit in history_of(state, definition, person) { hit.time < terms.closes }
+  }
+
+  var people = People()
+  read_span(edit people, state, definition, terms, :period)
+  spec in_period = people.histories
+  read_span(edit people, state, definition, terms, :afterwards)
+  prove every person, _ in people.histories {
+    any hit in history_of(state, definition, person) { hit.time < terms.closes }
+  } by {
+    prove has_hit(people.histories, person, (people.histories.get(person) else [])[0])
+    spec first = (in_period.get(person) else [])[0]
+    prove has_hit(in_period, person, first)
+    history_is_own(state, definition, person)
+    prove history_of(state, definition, person).has(first)
+  }
+
+  take people.histories
+}
+
+// Afterwards lasts for as long as an attempt that starts in the period can.
+type Span = period | afterwards
+
+fn read_span(edit people: People, state: State, definition: Funnel, terms: Terms, span: Span) {
+  proved require people.follows_links(state)
+  proved require has_only_outside(people.histories, state, definition, terms, span)
+  claim people.follows_links(state)
   claim every person: Person {
     every hit: Hit {
-      has_hit(result, person, hit)
-        == (is_in_reach(hit.time, terms)
-          and any key: EventKey { stored_as(state, definition, key, person, hit) })
+      has_hit(people.histories, person, hit)
+        == (has_hit(old people.histories, person, hit)
+          or (span.covers(hit.time, terms)
+            and span.admits(old people.histories, person)
+            and is_own(state, definition, person, hit)))
     }
   }
 
-  claim if state.numbers_each_event() { has_each_once(result) }
+  claim are_tidy(people.histories, state)
 
-  // Nothing is held for someone whose events all come after the period.
-  claim every source, _ in result {
-    any hit in history_of(state, definition, owner(state, source)) { hit.time < terms.closes }
-  }
-
-  var hits = Histories()
+  spec before = people.histories
   spec var seen = SpecSet<EventKey>()  // the keys that have been read
+  var strangers = Strangers()
   names = definition.event_names()
   for name in names {
-    invariant has_just(hits, state, definition, seen)
+    invariant people.follows_links(state) and are_tidy(people.histories, state)
+    invariant span is :period or strangers.are_outside(state, people.histories)
+    invariant has_just(people.histories, before, state, definition, span, seen)
     invariant every key: EventKey {
-      seen.has(key) == (names.has(key.0) and not _rest.has(key.0) and is_to_read(state, key, terms))
+      seen.has(key)
+        == (names.has(key.0) and not _rest.has(key.0) and is_to_read(state, key, terms, span))
     }
 
     spec earlier = seen
-    for row in events_named(state, name, terms) {
-      invariant has_just(hits, state, definition, seen)
+    for row in events_named(state, name, terms, span) {
+      invariant people.follows_links(state) and are_tidy(people.histories, state)
+      invariant span is :period or strangers.are_outside(state, people.histories)
+      invariant has_just(people.histories, before, state, definition, span, seen)
       invariant every key: EventKey {
         seen.has(key)
           == (earlier.has(key)
-            or (key.0 == name and is_to_read(state, key, terms) and not _rest.rows_left().has(key)))
+            or (key.0 == name
+              and is_to_read(state, key, terms, span)
+              and not _rest.rows_left().has(key)))
       }
 
       (_, time, arrival) = row.key()
-      proof unseen_arrival_is_new(hits, state, definition, seen, row.key())
+      proof unseen_arrival_is_new(
+        people.histories,
+        before,
+        state,
+        definition,
+        terms,
+        span,
+        seen,
+        row.key(),
+      )
       spec seen = seen.with_key(row.key())
       saved = row.value()
       hit = definition.hit(name, time, arrival, saved.properties) else continue
-      hits.get_or_insert(saved.person, []).push(hit)
+      match span {
+        :period => people.add(state, saved.person, hit)
+        :afterwards => people.add_if_here(state, saved.person, hit, edit strangers)
+      }
     }
   }
-
-  hits
 }
 
-// Walks the events that have this name, and are in reach of an attempt that starts in the period.
+// Walks the events that have this name, and are in this span.
 fn events_named(
   state: State,
   name: Str,
   terms: Terms,
+  span: Span,
 ) -> store.Iter<EventKey, Event, store.OnDisk> {
   claim not result.has_started and result.plan.is_exact and not result.plan.is_limited
   claim identical(result.rows_left(), result.plan.rows)
   claim every key: EventKey {
     identical(
       result.plan.rows.get(key),
-      if key.0 == name and is_in_reach(key.1, terms) { state.events.row(key) } else { none },
+      if key.0 == name and span.covers(key.1, terms) { state.events.row(key) } else { none },
     )
   }
 
   ends = terms.closes + terms.time_limit
   proof bounds(name, terms.opens)
+  proof bounds(name, terms.closes)
   proof bounds(name, ends)
-  state.events.all().under(name).from((name, terms.opens)).through((name, ends))
-}
-
-// Moves each claimed visitor's events to the account that claimed them.
-fn join_claimed(state: State, take posted: Histories) -> Histories {
-  claim every person, _ in result { not is_claimed(state, person) }
-
-  // A person has all that was posted for them and for their visitors, and nobody else's.
-  claim every person: Person {
-    every hit: Hit {
-      has_hit(result, person, hit) == any source: Person {
-        owner(state, source) == person and has_hit(old posted, source, hit)
-      }
-    }
+  named = state.events.all().under(name)
+  match span {
+    :period => named.from((name, terms.opens)).before(some((name, terms.closes)))
+    :afterwards => named.from((name, terms.closes)).through((name, ends))
   }
-
-  claim if has_each_once(old posted) {
-    every _, hits in result { has_no_repeat(hits) }
-  }
-
-  var joined = Histories()
-  spec var done = 0
-  spec sources = posted.entry_list()
-  for person, hits in take posted {
-    // Each person has the events of just those of their sources that are done.
-    invariant every whose: Person {
-      every hit: Hit {
-        has_hit(joined, whose, hit) == any at in 0..done {
-          owner(state, sources[at].key) == whose and sources[at].value.has(hit)
-        }
-      }
-    }
-
-    // Two sources share no event, so joining them repeats none.
-    invariant if has_each_once(old posted) {
-      every _, own in joined { has_no_repeat(own) }
-    }
-
-    prove sources[done].key == person and sources[done].value == hits
-    prove if has_each_once(old posted) {
-      every whose, own in joined {
-        every hit in own {
-          has_hit(joined, whose, hit) and not any same in hits { same.arrival == hit.arrival }
-        }
-      }
-    }
-
-    spec done += 1
-    joined.get_or_insert(identify(state, person), []).append(hits)
-  }
-
-  joined
 }
 
 spec fn is_claimed(state: State, person: Person) -> Bool {
   person is :visitor(visitor) and state.links.row(visitor) is not none
-}
-
-fn identify(state: State, person: Person) -> Person {
-  claim result == owner(state, person)
-
-  if person is :visitor(visitor) and state.links.get(visitor) is some(account) {
-    return :account(account)
-  }
-
-  person
 }
 
 fn of_each(take people: Histories, terms: Terms) -> Progress {

@@ -81,3 +81,22 @@ test "in any funnel, each person's times are those of the model's furthest attem
     expect Map.of_pairs(times) == case.progress(opens, closes)
   }
 }
+
+// The number of links decides at which point, if any, they're all read instead of being looked up.
+test "people who only come after a period never change it, however they're linked" (seed: u64) {
+  var rng = random.new(seed)
+  for _ in 0..5 {
+    case = model.random_case(edit rng)
+    (opens, closes) = (model.midnight - 1s * rng.below(8), model.midnight - 1s * rng.below(4))
+    var crowded = copy case
+    for n in 0..rng.below(100) { crowded.links["late {n}"] = "late {rng.below(5)}" }
+    for act in case.acts {
+      person = "{["visitor", "visitor", "account"][rng.below(3)]} late {rng.below(20)}"
+      crowded.acts.push(model.Act { ..act, person, time: closes + 1s * rng.below(4) })
+    }
+
+    found = in_funnel(stored(crowded), json.decode<Funnel>(case.funnel_json()), opens, closes)
+    times = found.map((person, standing) => (label(person), standing.attempt.map(hit => hit.time)))
+    expect Map.of_pairs(times) == case.progress(opens, closes)
+  }
+}

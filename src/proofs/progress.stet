@@ -7,18 +7,14 @@ spec fn has_hit(histories: Histories, person: Person, hit: Hit) -> Bool {
   histories.get(person) is some(hits) and hits.has(hit)
 }
 
-// No event is there twice, whether for one person or for two.
-spec fn has_each_once(histories: Histories) -> Bool {
-  every person, hits in histories {
-    has_no_repeat(hits) and every other, others in histories {
-      other == person or every hit in hits {
-        not any same in others { same.arrival == hit.arrival }
-      }
-    }
+// Everyone here has an event, and no event twice.
+spec fn are_tidy(histories: Histories, state: State) -> Bool {
+  every _, hits in histories {
+    not hits.is_empty() and if state.numbers_each_event() { has_no_repeat(hits) }
   }
 }
 
-// Whether the event under this key was posted for this very visitor or account, and means `hit`.
+// Whether the event under this key is this person's, under any of their IDs, and means `hit`.
 spec fn stored_as(
   state: State,
   definition: Funnel,
@@ -27,16 +23,55 @@ spec fn stored_as(
   hit: Hit,
 ) -> Bool {
   state.events.row(key) is some(saved)
-    and saved.person == person
+    and owner(state, saved.person) == person
     and definition.hit(key.0, key.1, key.2, saved.properties) == hit
 }
 
-spec fn is_in_reach(time: Moment, terms: Terms) -> Bool {
-  terms.opens <= time and time - terms.closes <= terms.time_limit
+spec fn is_own(state: State, definition: Funnel, person: Person, hit: Hit) -> Bool {
+  any key: EventKey { stored_as(state, definition, key, person, hit) }
 }
 
-spec fn is_to_read(state: State, key: EventKey, terms: Terms) -> Bool {
-  state.events.row(key) is not none and is_in_reach(key.1, terms)
+proof fn history_is_own(state: State, definition: Funnel, person: Person) {
+  claim every hit: Hit {
+    history_of(state, definition, person).has(hit) == is_own(state, definition, person, hit)
+  }
+}
+
+spec fn Span.covers(self, time: Moment, terms: Terms) -> Bool {
+  match self {
+    :period => terms.opens <= time < terms.closes
+    :afterwards => terms.closes <= time and time - terms.closes <= terms.time_limit
+  }
+}
+
+// Whether this person's events in this span are kept, given who was there before it was read.
+spec fn Span.admits(self, before: Histories, person: Person) -> Bool {
+  self is :period or before.has(person)
+}
+
+spec fn is_in_reach(time: Moment, terms: Terms) -> Bool {
+  Span.period.covers(time, terms) or Span.afterwards.covers(time, terms)
+}
+
+spec fn is_to_read(state: State, key: EventKey, terms: Terms, span: Span) -> Bool {
+  state.events.row(key) is not none and span.covers(key.1, terms)
+}
+
+// It has everyone who has an event in the period, with just their events that are in reach.
+spec fn has_all_needed(
+  histories: Histories,
+  state: State,
+  definition: Funnel,
+  terms: Terms,
+) -> Bool {
+  every person: Person {
+    every hit: Hit {
+      has_hit(histories, person, hit)
+        == (is_own(state, definition, person, hit)
+          and (Span.period.covers(hit.time, terms)
+            or (Span.afterwards.covers(hit.time, terms) and histories.has(person))))
+    }
+  }
 }
 
 // The search's best positions in a timeline are the furthest attempt among the unsorted events.
@@ -126,34 +161,59 @@ proof fn bound_goes_by_time(name: Text, time: Moment, key: EventKey) {
   claim if key.0 == name { prefix((name, time)).follows(key) == (key.1 < time) }
 }
 
-// Whether `histories` has the events under these keys, each once, and no others.
-spec fn has_just(
+// What was read before this span is stored, and none of it is in the span.
+spec fn has_only_outside(
   histories: Histories,
   state: State,
   definition: Funnel,
-  keys: SpecSet<EventKey>,
+  terms: Terms,
+  span: Span,
 ) -> Bool {
-  every person: Person {
+  are_tidy(histories, state) and every person: Person {
     every hit: Hit {
-      has_hit(histories, person, hit) == any key: EventKey {
-        keys.has(key) and stored_as(state, definition, key, person, hit)
+      if has_hit(histories, person, hit) {
+        is_own(state, definition, person, hit) and not span.covers(hit.time, terms)
       }
     }
   }
-    and if state.numbers_each_event() {
-      every _, own in histories { has_no_repeat(own) }
+}
+
+// Whether `histories` has what it had before, what the span admits from these keys, and no more.
+spec fn has_just(
+  histories: Histories,
+  before: Histories,
+  state: State,
+  definition: Funnel,
+  span: Span,
+  keys: SpecSet<EventKey>,
+) -> Bool {
+  every person: Person {
+    span.admits(histories, person) == span.admits(before, person)
+  }
+    and every person: Person {
+      every hit: Hit {
+        has_hit(histories, person, hit)
+          == (has_hit(before, person, hit)
+            or (span.admits(before, person) and any key: EventKey {
+              keys.has(key) and stored_as(state, definition, key, person, hit)
+            }))
+      }
     }
 }
 
 proof fn unseen_arrival_is_new(
   histories: Histories,
+  before: Histories,
   state: State,
   definition: Funnel,
+  terms: Terms,
+  span: Span,
   seen: SpecSet<EventKey>,
   key: EventKey,
 ) {
-  require has_just(histories, state, definition, seen)
-  require state.events.row(key) is not none, not seen.has(key)
+  require has_only_outside(before, state, definition, terms, span)
+  require has_just(histories, before, state, definition, span, seen)
+  require is_to_read(state, key, terms, span), not seen.has(key)
   claim if state.numbers_each_event() {
     every _, own in histories {
       every hit in own { hit.arrival != key.2 }
@@ -176,25 +236,21 @@ proof fn furthest_among_stored(
   state: State,
   definition: Funnel,
   terms: Terms,
-  joined: Histories,
+  gathered: Histories,
   reached: Progress,
 ) {
-  require every person: Person {
-    every hit: Hit {
-      has_hit(joined, person, hit)
-        == (is_in_reach(hit.time, terms) and any source: Person {
-          owner(state, source) == person
-            and any key: EventKey { stored_as(state, definition, key, source, hit) }
-        })
-    }
-  }
-
-  require every person, _ in reached { joined.has(person) }
-  require every person, hits in joined { is_standing(hits, terms, reached.get(person)) }
+  require has_all_needed(gathered, state, definition, terms)
+  require every person, _ in reached { gathered.has(person) }
+  require every person, hits in gathered { is_standing(hits, terms, reached.get(person)) }
   claim every person: Person {
     is_standing(history_of(state, definition, person), terms, reached.get(person))
   } by {
-    spec own = joined.get(person) else []
-    only_reach_matters(own, history_of(state, definition, person), terms, reached.get(person))
+    spec history = history_of(state, definition, person)
+    history_is_own(state, definition, person)
+    if gathered.get(person) is some(own) {
+      only_reach_matters(own, history, terms, reached.get(person))
+    } else {
+      prove every hit in history { not Span.period.covers(hit.time, terms) }
+    }
   }
 }

@@ -1,0 +1,86 @@
+// Gathers each person's events, under whichever of their IDs they were posted.
+import ./attempts { Hit }
+import ./event { Person }
+import ./meaning { owner }
+import ./state { State }
+import ./strangers { Strangers }
+
+// Each person's events, in any order.
+pub type Histories = Map<Person, List<Hit>>
+
+// `accounts` has the owners of the claimed visitors that have been met, so that a link is looked up
+// just once. A source is the visitor or account that an event was posted for.
+pub type People { pub histories: Histories = Map(), accounts: Map<Person, Person> = Map() }
+
+// Nobody here is a claimed visitor, and no link is remembered unless its account is here.
+pub spec fn People.follows_links(self, state: State) -> Bool {
+  every person, _ in @histories { owner(state, person) == person }
+    and every source, account in @accounts {
+      owner(state, source) == account and @histories.has(account)
+    }
+}
+
+// `after` is `before` with one more event for this person.
+pub spec fn is_added(before: Histories, after: Histories, whose: Person, hit: Hit) -> Bool {
+  after.get(whose) is some(hits)
+    and hits == (before.get(whose) else []) + [hit]
+    and every other: Person { other == whose or after.get(other) == before.get(other) }
+}
+
+pub fn People.new() -> People {
+  claim result.histories.is_empty() and every state: State { result.follows_links(state) }
+
+  People {}
+}
+
+pub fn People.add(edit self, state: State, source: Person, hit: Hit) {
+  proved require @follows_links(state)
+  claim @follows_links(state)
+  claim is_added(old @histories, @histories, owner(state, source), hit)
+
+  if edit @histories.get(source) is some(hits) { return hits.push(hit) }
+  if @accounts.get(source) is some(account) {
+    return @histories.get_or_insert(account, []).push(hit)
+  }
+
+  whose = identify(state, source)
+  if whose != source { @accounts[source] = whose }
+  @histories.get_or_insert(whose, []).push(hit)
+}
+
+// Like `add`, but passes over an event of someone who isn't here yet.
+pub fn People.add_if_here(
+  edit self,
+  state: State,
+  source: Person,
+  hit: Hit,
+  edit strangers: Strangers,
+) {
+  proved require @follows_links(state) and strangers.are_outside(state, @histories)
+  claim @follows_links(state) and strangers.are_outside(state, @histories)
+  claim if (old @histories).has(owner(state, source)) {
+    is_added(old @histories, @histories, owner(state, source), hit)
+  } else {
+    identical(self, old self)
+  }
+
+  if not @histories.has(source) and not @accounts.has(source) {
+    :visitor(visitor) = source else return
+    if strangers.has(visitor) { return }
+    whose = identify(state, source)
+    if not @histories.has(whose) { return strangers.add(state, @histories, visitor) }
+    @accounts[source] = whose
+  }
+
+  @add(state, source, hit)
+}
+
+fn identify(state: State, person: Person) -> Person {
+  claim result == owner(state, person)
+
+  if person is :visitor(visitor) and state.links.get(visitor) is some(account) {
+    return :account(account)
+  }
+
+  person
+}
