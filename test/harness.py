@@ -17,15 +17,24 @@ SETTINGS = {
 }
 
 
-def call(who, method, path, body=None, status=200):
-    connection = http.client.HTTPConnection("127.0.0.1", int(os.environ["PORT"]), timeout=180)
+def connect():
+    return contextlib.closing(http.client.HTTPConnection("127.0.0.1", int(os.environ["PORT"]), timeout=180))
+
+
+def call_on(connection, who, method, path, body=None, status=200, key=None):
     headers = {"authorization": f"Bearer {who}-token-0123456789", "content-type": "application/json"}
-    connection.request(method, path, body and json.dumps(body, separators=(",", ":")), headers)
+    if key:
+        headers["idempotency-key"] = key
+    connection.request(method, path, body and json.dumps(body, separators=(",", ":")).encode(), headers)
     reply = connection.getresponse()
     text = reply.read()
-    connection.close()
     assert reply.status == status, (method, path, reply.status, text)
     return json.loads(text)
+
+
+def call(who, method, path, body=None, status=200, key=None):
+    with connect() as connection:
+        return call_on(connection, who, method, path, body, status, key)
 
 
 def start_server(**settings):
