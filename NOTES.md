@@ -20,6 +20,7 @@
 13. A viewer and an analyst who ask the same thing at the same moment never get different counts for a group.
 14. At every step, the `people` and `dropped` of a viewer's breakdown add up to the totals that they get for that period.
 15. Someone whose events all come after a period never changes its result, or makes it run out of memory.
+16. An event or a link is never refused for how many requests its application has made.
 
 ## Other rules that a user would notice
 - Events are ordered by their own `time`, to the microsecond, and those with the same time by when they arrived, or by their place in a batch.

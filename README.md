@@ -61,6 +61,8 @@ The results and the list of funnels refuse any query name that they don't take, 
 - Copies that differ in any of those parts are separate events, and can satisfy two steps. That's so even if one names a visitor and the other the account that claimed them. So to send one event from both a browser and a server, give both copies the same parts.
 - Earlier releases saved a copy for each application that sent an event. A data folder that holds such copies still opens, and they go on counting as separate events.
 
+**An `idempotency-key` header** is optional on any request that saves something. For a day, the same request under that key gets its first reply and saves nothing, and a different one gets 409, with the `error` `key_reused`. A request that was refused doesn't use up its key. Each application and each analyst has its own keys, and may use any number of them.
+
 **A filter** has a `property` and an `op`, and an event has to pass all of a step's or a disqualifier's filters.
 
 | `op` | Takes |
@@ -138,6 +140,7 @@ All of the proofs assume that Stet's store and libraries work as documented.
 - That a `one_of` list passes just its own values, however a number is written, and that a long list or text in a filter doesn't slow a result.
 - That a batch's events are all recorded, in its order.
 - That an event is saved just once, whichever applications send it, in any order or at once, which values are equal, and which events get 409. Tests compare the replies to generated batches from three applications with a plain model.
+- That an `idempotency-key` gets its first reply for a day, and that an application isn't refused after 100,000 of them.
 - That a query with an unknown name is refused, on generated queries.
 - That links and funnels are saved as they were posted.
 - Which role a token has, which routes each role may call, and that a viewer changes nothing.

@@ -30,9 +30,12 @@ fn main() {
   tokens = access.Tokens.from_settings()
   http_config = http.Config { max_body: 65_536, logged_params: ["id"] }
 
+  // Tokens have no quota. The keys are kept on disk, and each only for a day.
+  store_options = saved_state.Options { max_idempotency_keys_per_caller: system.no_limit }
+
   // Check the settings first, since opening the data may upgrade it, and that can't be undone.
   http_config.validate(host)
-  with saved_state.Store = saved_state_disk.open(database) {
+  with saved_state.Store = saved_state_disk.open(database, store_options) {
     cores.each(config.core_count(port), _ => {
       http.serve(
         host,

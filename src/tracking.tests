@@ -1,5 +1,5 @@
 import tasks
-import server/scenarios { anonymous, power_loss, start }
+import server/scenarios { anonymous, power_loss, start, wait }
 import ./clients { client, event_json, event_json_at, post_events, post_link, token_settings }
 import ./main
 
@@ -98,6 +98,23 @@ test "a malformed event is refused, with the rest of its batch" {
 
     expect post_events(List.filled_by(1_001, n => visit("{n}"))).status() == 400
     expect post_events(List.filled_by(1_000, n => visit("{n}"))).int_at("added") == 1_000
+  })
+}
+
+test "for a day, a key gets its own token's first reply, and refuses a different request" {
+  with_server(() => {
+    (added, repeated) = (`{"added":1,"repeated":0}`, `{"added":0,"repeated":1}`)
+    (first, other) = (`{"events":[` + visit("1") + "]}", `{"events":[` + visit("2") + "]}")
+    web = client("web").with_header("idempotency-key", "k")
+    expect web.post("/events", first).body == added
+    wait(23h)
+    expect web.post("/events", first).body == added
+    refused = web.post("/events", other)
+    expect refused.status() == 409 and refused.text_at("error") == "key_reused"
+    phone = client("phone").with_header("idempotency-key", "k")
+    expect phone.post("/events", first).body == repeated
+    wait(2h)
+    expect web.post("/events", other).body == added
   })
 }
 
