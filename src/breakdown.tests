@@ -14,6 +14,9 @@ fn with_server(scene: fn()) { scenarios.run(main.main, settings: token_settings,
 
 const signup = `{"name":"Signup","steps":[{"event":"visit"},{"event":"form"},{"event":"done"}],"time_limit_seconds":3600,"disqualifiers":[{"event":"bot"}]}`
 
+// The server starts just after 09:00 on this day.
+const a_minute_ago = "2027-03-01T08:59:00Z"
+
 fn post(person: Str, name: Str, when: Str, properties: Str = `{}`) {
   id = "{person} {name} {when} {properties.percent_encode()}"
   expect post_events([event_json_at(id, name, person, when, properties)]).int_at("added") == 1
@@ -91,7 +94,7 @@ test "the earliest and the latest event that can be posted each have their own d
     post("visitor last", "visit", "9999-12-31T23:59:59-23:59")
     post("visitor first", "visit", "0000-01-01T00:00:00+23:59")
     expect outline(path, "every=day") == `2/0/0, "-0001-12-31" 1/0/0, "+10000-01-01" 1/0/0`
-    expect ask(path, "every=day").int_at("steps.1.pending") == 2
+    expect ask(path, "every=day").int_at("steps.1.pending") == 1
   })
 }
 
@@ -110,8 +113,12 @@ test "each person has the value of the event that counts, even after a link and 
     expect outline(path, "property=campaign&step=3&from=2024-02-01") == `4/1/0, null 4/1/0`
     expect outline(path, "property=campaign&through=2023-12-31") == `0/0/0`
 
-    // A new attempt may go on, though it isn't the one that this visitor counts by.
     post("visitor d", "visit", "2999-01-01T00:00:00Z", `{"campaign":"ads"}`)
+    expect ask(path, "property=campaign").body == reply.body
+    expect ask(path, "property=campaign&through=2024-12-31").body == reply.body
+
+    // A new attempt may go on, though it isn't the one that this visitor counts by.
+    post("visitor d", "visit", a_minute_ago, `{"campaign":"ads"}`)
     after = ask(path, "property=campaign")
     expect after.int_at("steps.2.pending") == 1 and after.int_at("groups.0.steps.2.pending") == 1
     expect reply.body.count(`"pending":0`) == 18 and after.body.count(`"pending":0`) == 16
@@ -159,6 +166,35 @@ test "people are pending until their time runs out, or a disqualifier ends the a
       expect ask(path, "every=day").int_at("steps.1.pending") == expected
       wait(30m)
     }
+  })
+}
+
+test "an attempt that starts over a day ahead counts, but makes nobody pending" {
+  with_server(() => {
+    path =
+      add_funnel(`{"name":"H","steps":[{"event":"try"},{"event":"buy"}],"time_limit_seconds":3600}`)
+    post("visitor w", "try", "2024-01-01T00:00:00Z")
+    post("visitor w", "try", "2099-01-01T00:00:00Z")
+    for pending in ["0/0", "0/1"] {
+      if pending == "0/1" { post("visitor w", "try", a_minute_ago) }
+      for caller in ["vic", "ana"] {
+        expect outline(path, "every=month", caller) == `1/0, "2024-01-01" 1/0`
+        months = json.parse(ask(path, "every=month", caller).body)
+        january = months.at("groups").item(0)
+        expect counts(january, "dropped") == "0/1" and counts(january, "pending") == pending
+      }
+    }
+
+    post("visitor x", "try", "2027-03-02T08:00:00Z")
+    post("visitor y", "try", "2027-03-02T10:00:00Z")
+    months = json.parse(ask(path, "every=month").body)
+    expect ["people", "dropped", "pending"].map(name => counts(months.root(), name))
+      == ["3/0", "0/3", "0/2"]
+
+    // By now, w's time has run out, and y's attempt is under a day ahead.
+    wait(2h)
+    later = json.parse(ask(path, "every=month").body)
+    expect later.at("groups").items().map(month => counts(month, "pending")) == ["0/0", "0/2"]
   })
 }
 
@@ -227,7 +263,7 @@ test "a breakdown is refused for its caller, then its query, and then an unknown
   })
 }
 
-// The trial, once `d` has started a new attempt, and `ann` has claimed `b`.
+// The trial, once `d` has a visit in the far future, and `ann` has claimed `b`.
 fn add_later_trial() -> Text {
   path = add_trial()
   post("visitor d", "visit", "2999-01-01T00:00:00Z", `{"campaign":"ads"}`)
@@ -250,6 +286,8 @@ test "a viewer gets the counts of each day, week or month, with how many are pen
       expect not ask(path, asked, "vic").contains("median")
     }
 
+    expect ask(path, "every=day", "vic").body.count(`"pending":0`) == 9
+    post("visitor d", "visit", a_minute_ago)
     days = json.parse(ask(path, "every=day", "vic").body)
     expect counts(days.root(), "dropped") == "0/3/2" and counts(days.root(), "pending") == "0/0/1"
     expect days.at("groups").items().map(day => counts(day, "pending")) == ["0/0/0", "0/0/1"]
