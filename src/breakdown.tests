@@ -355,14 +355,16 @@ test "in any funnel and period, and at any time, a breakdown is the model's" (se
   case = model.random_case(edit rng)
   var state = stored(case)
   state.funnels.insert("f", json.decode<Funnel>(case.funnel_json()))
+  edge = each(1s * case.limit_seconds, -24h)
   for (period, opens, closes) in [
     (Period {}, midnight - 24h, midnight + 24h),
     (Period { through: Date.of(2027, 1, 1) }, midnight - 24h, midnight),
     (Period { from: Date.of(2027, 1, 2) }, midnight, midnight + 24h),
   ] {
-    // The clock is within a microsecond of where an attempt from some event would run out of time.
+    // The clock is within a microsecond of where an attempt from some event would run out of time,
+    // or would be 24 hours ahead.
     started = rng.choice(case.acts)?.time else midnight
-    now = started + 1s * case.limit_seconds + 1us * (rng.below(3) - 1)
+    now = started + edge + 1us * (rng.below(3) - 1)
     expect json.encode(breakdown_for(state, "f", period, :time(:day), now, :analyst))
       == case.breakdown(opens, closes, :day, now, has_delays: true)
     expect json.encode(breakdown_for(state, "f", period, :time(:day), now, :viewer))

@@ -122,11 +122,13 @@ pub spec fn is_pending(
   })
 }
 
-// The latest attempt has time left just if any valid one has.
+// The last start has time left just if some valid attempt has, and starts at most 24 hours ahead.
 pub proof fn last_start_decides(history: [Hit], terms: Terms, last_start: Moment, now: Moment) {
   require is_last_start(history, terms, last_start)
   claim (now - last_start <= terms.time_limit) == any attempt: List<Hit> {
-    is_attempt(history, terms, attempt) and now - attempt[0].time <= terms.time_limit
+    is_attempt(history, terms, attempt)
+      and now - attempt[0].time <= terms.time_limit
+      and attempt[0].time - now <= 24h
   }
 }
 

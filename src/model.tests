@@ -214,8 +214,10 @@ fn Case.steps_json(self, people: [Tries], has_delays: Bool, now: Moment?) -> Tex
     }
 
     if now is some(clock) {
-      pending =
-        dropped.count(tries => tries.starts.any(start => clock <= start + 1s * @limit_seconds))
+      pending = dropped.count(tries => {
+        tries.starts.any(start => start - 24h <= clock <= start + 1s * @limit_seconds)
+      })
+
       line = line.put("pending", pending)
     }
 
