@@ -21,6 +21,7 @@
 14. At every step, the `people` and `dropped` of a viewer's breakdown add up to the totals that they get for that period.
 15. Someone whose events all come after a period never changes its result, or makes it run out of memory.
 16. An event or a link is never refused for how many requests its application has made.
+17. Nobody is `pending` just because of an attempt that starts more than 24 hours ahead.
 
 ## Other rules that a user would notice
 - Events are ordered by their own `time`, to the microsecond, and those with the same time by when they arrived, or by their place in a batch.
@@ -46,7 +47,8 @@
 - An unknown query name is refused ahead of a bad value or an unknown funnel. So is a value with no name, as in `?=x`, whose error has no `field`.
 - A breakdown's bad query is refused ahead of an unknown funnel, except for a `step` that some funnel could have, and a `from` that's after `through`.
 - A group's number has one spelling, however it was posted, so 1.0 is shown as `1`, and 1E21 as `1e+21`.
-- An attempt that's dated in the future has time left. Someone is `pending` only at the step where they `dropped`, however far their other attempts have got.
+- An attempt that's more than 24 hours ahead starts to make its person `pending` once the clock has come within 24 hours of it. Only its start matters, and not its later steps.
+- Someone is `pending` only at the step where they `dropped`, however far their other attempts have got.
 - A group's first day may be just outside the years 0 to 9999, and is then written as in `"-0001-12-27"` or `"+10000-01-01"`.
 - The server won't start if one token is listed for two roles.
 - Nothing expires or is erased. Events and links are kept for good, and there's no way to erase a person.

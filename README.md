@@ -88,7 +88,7 @@ The results and the list of funnels refuse any query name that they don't take, 
 
 - A property's largest groups come first. Ties go `false`, `true`, numbers ascending, texts by their bytes, and `null`.
 - The outer `steps` are for everyone. Each list of steps has the report's fields, worked out from just its own people, and their `people` and `dropped` add up to the report's.
-- Each step also has `pending`, which is how many of its `dropped` may still go on. That's anyone with a valid attempt that started in the period and has time left by the server's clock, even if it isn't the one that they count by.
+- Each step also has `pending`, which is how many of its `dropped` may still go on. That's anyone with a valid attempt that started in the period and has time left by the server's clock, even if it isn't the one that they count by. An attempt that starts more than 24 hours after that clock makes nobody `pending`, though it counts in every other way.
 - **A viewer** gets the same groups and counts for `every` as an analyst, including `pending`, but no medians. They get 403 for `property`, since its groups would show a property's values.
 - **A day's group can be smaller than that day's own report.** Say that someone visits on Monday and gives up, and then visits again on Tuesday and signs up. A report for Monday alone counts them, and so does one for Tuesday. A breakdown of both days counts them once, under Tuesday, since that attempt went further. That's why the groups add up and daily reports don't. It's also why a day's group can shrink when its people come back, or when you ask for a longer period.
 
@@ -113,7 +113,7 @@ Posting 100,000 events took about a second, whether or not they shared a name an
 - Its outer steps have the report's counts, and for an analyst its medians.
 - Each person whom the report counts is in exactly one group or in `other`, with the same attempt, and nobody else is. `other` is left out just when it has nobody. Which group a person is in, and each group's `value`, are only tested.
 - Each group, and `other`, has the counts of just its own people, and for an analyst their medians. At every step, their `people` and `dropped` add up to the outer ones.
-- A step's `pending` counts those who dropped out just before it and have a valid attempt, started in the period, with time left. It's never more than `dropped`, and the whole reply goes by one reading of the clock.
+- A step's `pending` counts those who dropped out just before it and have a valid attempt, started in the period and at most 24 hours after the clock, with time left. It's never more than `dropped`, and the whole reply goes by one reading of the clock.
 - A viewer never gets a median, and is refused if they ask to group by a property. That their groups show only dates, and never a property's value, is only tested.
 - A viewer's `people` and `dropped` add up to the totals for that period at every step, if nothing was saved between the two requests.
 - It's refused only where the totals are, or for a `step` that the funnel lacks, or for a viewer's `property`.
@@ -135,7 +135,7 @@ All of the proofs assume that Stet's store and libraries work as documented.
 
 **Only tested:**
 - Matching an event against filters, the days of a period, reading times with offsets, and the JSON of requests and replies. Tests compare whole replies with a plain model, on generated funnels, events and links, and try times a microsecond to each side of a limit.
-- Which group of a breakdown each person is in, the groups' values and order, `limit`, and the refusals of a bad query. Tests compare whole replies with the model, with the clock a microsecond to each side of a time limit. A script checks that a breakdown takes under three times as long as the report.
+- Which group of a breakdown each person is in, the groups' values and order, `limit`, and the refusals of a bad query. Tests compare whole replies with the model, with the clock a microsecond to each side of a time limit, and of 24 hours before an event. A script checks that a breakdown takes under three times as long as the report.
 - That a viewer and an analyst get the same groups, with the same counts, on generated funnels and events.
 - That a `one_of` list passes just its own values, however a number is written, and that a long list or text in a filter doesn't slow a result.
 - That a batch's events are all recorded, in its order.

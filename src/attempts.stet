@@ -7,13 +7,23 @@ pub type StepCount = Int where 1 <= it <= max_steps
 // One event, reduced to what it means for a funnel. `fits` says which steps it could satisfy.
 pub data Hit { time: Moment, arrival: Int, fits: [Bool; max_steps], disqualifies: Bool }
 
-// An attempt has to start at `opens` or later, and before `closes`. It may finish after that.
-pub data Terms { step_count: StepCount, time_limit: Duration, opens: Moment, closes: Moment }
-  where time_limit >= 0s
+// An attempt has to start at `opens` or later, and before `closes`. It may finish after that. One
+// that starts after `horizon` counts, but isn't taken for the person's latest.
+pub data Terms {
+  step_count: StepCount,
+  time_limit: Duration,
+  opens: Moment,
+  closes: Moment,
+  horizon: Moment,
+} where time_limit >= 0s
 
 // An attempt is the position in the timeline of the event for each step that it reached.
 pub spec fn is_valid(timeline: [Hit], terms: Terms, picks: [Size]) -> Bool {
   follows_steps(timeline, terms, picks) and not is_disqualified(timeline, terms, picks)
+}
+
+pub spec fn is_within_horizon(timeline: [Hit], terms: Terms, picks: [Size]) -> Bool {
+  is_valid(timeline, terms, picks) and timeline[picks[0]].time <= terms.horizon
 }
 
 // The positions go up strictly, so no event satisfies two steps.
@@ -64,13 +74,13 @@ pub spec fn is_as_good(picks: [Size], other: [Size]) -> Bool {
 
 // `furthest` has the position of the event for each step that the best attempt reached. Of those
 // that went equally far, it's the one that started first. `latest` is the valid attempt that
-// started last. Both are empty if no attempt is valid.
+// started last, up to the horizon. Each is empty if there's no such attempt.
 pub data Found { furthest: List<Size>, latest: List<Size> }
 
 pub fn search(timeline: [Hit], terms: Terms) -> Found {
   proved require is_in_order(timeline)
   claim result.furthest.is_empty() or is_valid(timeline, terms, result.furthest)
-  claim result.latest.is_empty() or is_valid(timeline, terms, result.latest)
+  claim result.latest.is_empty() or is_within_horizon(timeline, terms, result.latest)
 
   // No attempt, abandoned or not, hides one that went further.
   claim every other: List<Size> {
@@ -78,7 +88,9 @@ pub fn search(timeline: [Hit], terms: Terms) -> Found {
   }
 
   claim every other: List<Size> {
-    if is_valid(timeline, terms, other) { result.latest.size > 0 and other[0] <= result.latest[0] }
+    if is_within_horizon(timeline, terms, other) {
+      result.latest.size > 0 and other[0] <= result.latest[0]
+    }
   }
 
   lookahead = Lookahead.of(timeline, terms.step_count)
@@ -94,10 +106,10 @@ pub fn search(timeline: [Hit], terms: Terms) -> Found {
       if is_valid(timeline, terms, other) and other.size == best.size { is_as_good(best, other) }
     }
 
-    // `latest` is the last of them.
-    invariant latest.is_empty() or is_valid(timeline, terms, latest)
+    // `latest` is the last of them that's within the horizon.
+    invariant latest.is_empty() or is_within_horizon(timeline, terms, latest)
     invariant every other: List<Size> {
-      if is_valid(timeline, terms, other) and other[0] < start {
+      if is_within_horizon(timeline, terms, other) and other[0] < start {
         latest.size > 0 and other[0] <= latest[0]
       }
     }
@@ -105,7 +117,7 @@ pub fn search(timeline: [Hit], terms: Terms) -> Found {
     if not hit.fits[0] or not (terms.opens <= hit.time < terms.closes) { continue }
     attempt = attempt_from(timeline, terms, lookahead, start)
     if attempt.size > best.size { best = attempt }
-    if not attempt.is_empty() { latest = attempt }
+    if not attempt.is_empty() and hit.time <= terms.horizon { latest = attempt }
   }
 
   Found { furthest: best, latest }

@@ -3,7 +3,13 @@ import random
 fn at_second(second: Int) -> Moment { Moment.from_seconds(second) }
 
 // Steps a, b and c, within 10 seconds.
-const abc = Terms { step_count: 3, time_limit: 10s, opens: at_second(0), closes: at_second(1_000) }
+const abc = Terms {
+  step_count: 3,
+  time_limit: 10s,
+  opens: at_second(0),
+  closes: at_second(1_000),
+  horizon: at_second(1_000),
+}
 
 // Reads events such as "a0 bc5 x9". The letters are the steps that an event fits, or x if it
 // disqualifies, and the number is its time in seconds.
@@ -89,6 +95,14 @@ test "the latest attempt is a valid one, however short" {
   expect search(read_hits("a0 x1"), abc).latest == []
 }
 
+test "an attempt that starts after the horizon may be the furthest, but not the latest" {
+  timeline = read_hits("a0 a50 a70 b71")
+  expect search(timeline, Terms { ..abc, horizon: at_second(50) })
+    == Found { furthest: [2, 3], latest: [1] }
+  expect search(timeline, Terms { ..abc, horizon: at_second(-1) })
+    == Found { furthest: [2, 3], latest: [] }
+}
+
 // The model tries every way to choose events, and shares no code with the search.
 fn model_allows(timeline: [Hit], terms: Terms, picks: [Size]) -> Bool {
   if picks.size > terms.step_count { return false }
@@ -113,7 +127,7 @@ fn model_search(timeline: [Hit], terms: Terms) -> (List<Size>, Size?) {
     }
 
     if not model_allows(timeline, terms, picks) { continue }
-    starts.push(picks[0])
+    if timeline[picks[0]].time <= terms.horizon { starts.push(picks[0]) }
     is_better = picks.size > best.size or (picks.size == best.size and picks < best)
     if is_better { best = picks }
   }
@@ -132,6 +146,7 @@ test "the search agrees with trying every choice of events" (seed: u64) {
       time_limit: 1s * rng.below(9),
       opens: at_second(rng.below(3)),
       closes: at_second(6 + rng.below(7)),
+      horizon: at_second(rng.below(20)),
     }
 
     found = search(timeline, terms)

@@ -45,6 +45,9 @@ fn Basis.suits(self, funnel: Funnel) -> Bool {
 
 const default_limit = 20
 
+// An attempt that starts further ahead of the server's clock than this makes nobody pending.
+const max_ahead = 24h
+
 fn Asked.basis(self) -> Basis {
   match (@property, @every) {
     (some(name), none) =>
@@ -92,7 +95,7 @@ fn breakdown_for(
   // steps.
   claim if succeeds and state.numbers_each_event() and state.funnels.row(id) is some(definition) {
     result.name == definition.name and any reached: Progress {
-      is_progress(state, definition, period.opens(), period.closes(), reached)
+      is_progress(state, definition, period.opens(), period.closes(), now + 24h, reached)
         and are_steps_of(result.steps, definition, reached, now, role)
         and any parts: List<Progress> {
           is_split_of(parts, reached) and result.shows(definition, parts, now, role)
@@ -122,7 +125,7 @@ fn breakdown_for(
     fail error.forbidden("only an analyst may group by `property`")
   }
 
-  (funnel, found) = reports.measure(state, id, period)
+  (funnel, found) = reports.measure(state, id, period, horizon: now + max_ahead)
   chosen = match basis {
     :property(property) => grouping.by_property(state, funnel, found, property)
     :time(interval) => grouping.over_time(found, interval)

@@ -13,10 +13,11 @@ pub spec fn is_progress(
   definition: Funnel,
   opens: Moment,
   closes: Moment,
+  horizon: Moment,
   reached: Progress,
 ) -> Bool {
   time_limit = Duration.from_seconds(definition.time_limit_seconds)
-  terms = Terms { step_count: definition.steps.size, time_limit, opens, closes }
+  terms = Terms { step_count: definition.steps.size, time_limit, opens, closes, horizon }
   every person: Person {
     is_standing(history_of(state, definition, person), terms, reached.get(person))
   }
@@ -72,13 +73,18 @@ pub spec fn is_standing(history: [Hit], terms: Terms, standing: Standing?) -> Bo
     and is_last_start(history, terms, found.last_start)
 }
 
-// Some attempt started at this time, and none started later.
-pub spec fn is_last_start(history: [Hit], terms: Terms, time: Moment) -> Bool {
-  any latest: List<Hit> {
-    is_attempt(history, terms, latest) and latest[0].time == time
+// Of the attempts that start by the horizon, one started at this time, and none later. It's none
+// just if there's no such attempt.
+pub spec fn is_last_start(history: [Hit], terms: Terms, last_start: Moment?) -> Bool {
+  every other: List<Hit> {
+    if is_attempt(history, terms, other) and other[0].time <= terms.horizon {
+      last_start is some(time) and other[0].time <= time
+    }
   }
-    and every other: List<Hit> {
-      if is_attempt(history, terms, other) { other[0].time <= time }
+    and if last_start is some(time) {
+      time <= terms.horizon and any latest: List<Hit> {
+        is_attempt(history, terms, latest) and latest[0].time == time
+      }
     }
 }
 
@@ -118,14 +124,18 @@ pub spec fn is_pending(
   if step == 0 { return pending == 0 }
   time_limit = Duration.from_seconds(definition.time_limit_seconds)
   pending == reached.count((_, standing) => {
-    standing.attempt.size == step and now - standing.last_start <= time_limit
+    standing.attempt.size == step and has_time_left(standing.last_start, time_limit, now)
   })
 }
 
+spec fn has_time_left(last_start: Moment?, time_limit: Duration, now: Moment) -> Bool {
+  last_start is some(time) and now - time <= time_limit
+}
+
 // The last start has time left just if some valid attempt has, and starts at most 24 hours ahead.
-pub proof fn last_start_decides(history: [Hit], terms: Terms, last_start: Moment, now: Moment) {
-  require is_last_start(history, terms, last_start)
-  claim (now - last_start <= terms.time_limit) == any attempt: List<Hit> {
+pub proof fn last_start_decides(history: [Hit], terms: Terms, last_start: Moment?, now: Moment) {
+  require is_last_start(history, terms, last_start), terms.horizon == now + 24h
+  claim has_time_left(last_start, terms.time_limit, now) == any attempt: List<Hit> {
     is_attempt(history, terms, attempt)
       and now - attempt[0].time <= terms.time_limit
       and attempt[0].time - now <= 24h

@@ -14,21 +14,30 @@ import ./strangers { Strangers }
 
 // Where one person stands. `attempt` is their furthest valid one, as the event for each step that
 // it reached. `last_start` is when their latest valid attempt started, which may be another one.
-pub data Standing { attempt: List<Hit>, last_start: Moment }
+// That leaves out any that start after the horizon, and so is none if they all do.
+pub data Standing { attempt: List<Hit>, last_start: Moment? }
 
 // It has nobody who reached no step.
 pub type Progress = Map<Person, Standing>
 
 // Counts the attempts that started at `opens` or later, and before `closes`.
-pub fn in_funnel(state: State, definition: Funnel, opens: Moment, closes: Moment) -> Progress {
+pub fn in_funnel(
+  state: State,
+  definition: Funnel,
+  opens: Moment,
+  closes: Moment,
+  horizon: Moment,
+) -> Progress {
   // `State.rules` proves that the condition holds of every state that the server saves.
-  claim if state.numbers_each_event() { is_progress(state, definition, opens, closes, result) }
+  claim if state.numbers_each_event() {
+    is_progress(state, definition, opens, closes, horizon, result)
+  }
 
   // A claimed visitor is never counted beside their account.
   claim every person, _ in result { not is_claimed(state, person) }
 
   time_limit = Duration.from_seconds(definition.time_limit_seconds)
-  terms = Terms { step_count: definition.steps.size, time_limit, opens, closes }
+  terms = Terms { step_count: definition.steps.size, time_limit, opens, closes, horizon }
   gathered = read_hits(state, definition, terms)
   spec histories = gathered
   progress = of_each(gathered, terms)
@@ -212,7 +221,8 @@ fn standing_of(take hits: List<Hit>, terms: Terms) -> Standing? {
     positions_give_furthest(old hits, timeline, terms, found.furthest)
   }
 
-  last_start = timeline[try found.latest.first()].time
+  if found.furthest.is_empty() { return none }
+  last_start = found.latest.first().map(at => timeline[at].time)
   proof if has_no_repeat(old hits) {
     positions_give_last_start(old hits, timeline, terms, found.latest)
   }

@@ -60,7 +60,13 @@ test "progress agrees with a plain model, whatever the links and the order of ar
   }
 
   funnel = json.decode<Funnel>(definition)
-  found = in_funnel(state, funnel, Moment.from_seconds(opens), Moment.from_seconds(closes))
+  found = in_funnel(
+    state,
+    funnel,
+    Moment.from_seconds(opens),
+    Moment.from_seconds(closes),
+    Moment.epoch(),
+  )
   expect Map.of_pairs(found.map((person, standing) => (person, Int(standing.attempt.size))))
     == expected
 }
@@ -76,7 +82,7 @@ test "in any funnel, each person's times are those of the model's furthest attem
     case = model.random_case(edit rng)
     funnel = json.decode<Funnel>(case.funnel_json())
     (opens, closes) = (model.midnight - 1s * rng.below(8), model.midnight + 1s * rng.below(8))
-    found = in_funnel(stored(case), funnel, opens, closes)
+    found = in_funnel(stored(case), funnel, opens, closes, model.midnight)
     times = found.map((person, standing) => (label(person), standing.attempt.map(hit => hit.time)))
     expect Map.of_pairs(times) == case.progress(opens, closes)
   }
@@ -95,7 +101,13 @@ test "people who only come after a period never change it, however they're linke
       crowded.acts.push(model.Act { ..act, person, time: closes + 1s * rng.below(4) })
     }
 
-    found = in_funnel(stored(crowded), json.decode<Funnel>(case.funnel_json()), opens, closes)
+    found = in_funnel(
+      stored(crowded),
+      json.decode<Funnel>(case.funnel_json()),
+      opens,
+      closes,
+      model.midnight,
+    )
     times = found.map((person, standing) => (label(person), standing.attempt.map(hit => hit.time)))
     expect Map.of_pairs(times) == case.progress(opens, closes)
   }

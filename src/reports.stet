@@ -29,7 +29,7 @@ pub data Period is http.Query { from: Date? = none, through: Date? = none }
 
 // These are far beyond the years 0 to 9999, which an event's time is written in.
 const earliest = Moment.from_seconds(-500_000_000_000)
-const latest = Moment.from_seconds(500_000_000_000)
+pub const latest = Moment.from_seconds(500_000_000_000)
 
 pub fn Period.opens(self) -> Moment { @from?.start_of_day() else earliest }
 pub fn Period.closes(self) -> Moment { @through.map(day => day.start_of_day() + 24h) else latest }
@@ -43,17 +43,22 @@ pub spec fn can_answer(state: State, id: Str, period: Period) -> Bool {
   state.funnels.row(id) is not none and period.opens() < period.closes()
 }
 
-// Fails with 404 if there's no such funnel.
-pub fn measure(state: State, id: Str, period: Period) -> (Funnel, Progress) {
+// Fails with 404 if there's no such funnel. `horizon` only matters to `pending`.
+pub fn measure(
+  state: State,
+  id: Str,
+  period: Period,
+  horizon: Moment = latest,
+) -> (Funnel, Progress) {
   claim succeeds == can_answer(state, id, period)
   claim if succeeds { identical(state.funnels.row(id), some(result.0)) }
   claim if succeeds and state.numbers_each_event() {
-    is_progress(state, result.0, period.opens(), period.closes(), result.1)
+    is_progress(state, result.0, period.opens(), period.closes(), horizon, result.1)
   }
 
   definition = error.found(state.funnels.get(id))
   period.require_a_day()
-  (definition, progress.in_funnel(state, definition, period.opens(), period.closes()))
+  (definition, progress.in_funnel(state, definition, period.opens(), period.closes(), horizon))
 }
 
 pub data Totals is Json { name: Text, steps: List<StepTotal> }
@@ -73,7 +78,7 @@ pub fn totals_for(state: State, id: Str, period: Period) -> Totals {
   // Each step counts the people whose furthest valid attempt, among all stored events, reached it.
   claim if succeeds and state.numbers_each_event() and state.funnels.row(id) is some(definition) {
     any reached: Progress {
-      is_progress(state, definition, period.opens(), period.closes(), reached)
+      is_progress(state, definition, period.opens(), period.closes(), latest, reached)
         and every step, total in result.steps { is_total(definition, reached, step, total) }
     }
   }
@@ -106,7 +111,7 @@ fn report_for(state: State, id: Str, period: Period) -> Report {
   // It has the same totals, and the median delays of those same attempts.
   claim if succeeds and state.numbers_each_event() and state.funnels.row(id) is some(definition) {
     any reached: Progress {
-      is_progress(state, definition, period.opens(), period.closes(), reached)
+      is_progress(state, definition, period.opens(), period.closes(), latest, reached)
         and every step, line in result.steps {
           is_total(definition, reached, step, line.total.value)
             and are_delays(reached, step, line.delays.value)

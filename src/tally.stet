@@ -34,9 +34,9 @@ pub fn pending(definition: Funnel, step: Size, reached: Progress, now: Moment) -
 
   time_limit = Duration.from_seconds(definition.time_limit_seconds)
   if step == 0 { return 0 }
-  reached.count(
-    (_, standing) => standing.attempt.size == step and now - standing.last_start <= time_limit
-  )
+  reached.count((_, standing) => {
+    standing.attempt.size == step and standing.last_start is some(time) and now - time <= time_limit
+  })
 }
 
 // The median delays of those who reached a step. They're none for the first step, and for one that

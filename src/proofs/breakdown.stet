@@ -115,7 +115,19 @@ pub fn adds_up_to_totals(
   }
 
   proof if state.funnels.row(id) is some(definition) {
-    counts_are_settled(state, definition, period.opens(), period.closes())
+    counts_are_settled(
+      state,
+      definition,
+      period.opens(),
+      period.closes(),
+      reports.latest,
+      now + 24h,
+    )
+    prove every reached: Progress {
+      if is_progress(state, definition, period.opens(), period.closes(), reports.latest, reached) {
+        every at, step in seen.steps { step.total().people == reaching(reached, at) }
+      }
+    }
   }
 
   // Both replies count the same people, so their other numbers agree too.
@@ -129,13 +141,20 @@ pub fn adds_up_to_totals(
   proof_only(seen.steps.size == totals.steps.size and agrees)
 }
 
-// The stored events leave no choice of how many people reached each step.
-proof fn counts_are_settled(state: State, funnel: Funnel, opens: Moment, closes: Moment) {
+// The stored events leave no choice of how many people reached each step, whatever the horizon.
+proof fn counts_are_settled(
+  state: State,
+  funnel: Funnel,
+  opens: Moment,
+  closes: Moment,
+  one_horizon: Moment,
+  other_horizon: Moment,
+) {
   claim every one: Progress {
     every other: Progress {
       every step: Int {
-        if is_progress(state, funnel, opens, closes, one)
-            and is_progress(state, funnel, opens, closes, other) {
+        if is_progress(state, funnel, opens, closes, one_horizon, one)
+            and is_progress(state, funnel, opens, closes, other_horizon, other) {
           reaching(one, step) == reaching(other, step)
         }
       }

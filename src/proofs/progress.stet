@@ -100,16 +100,21 @@ proof fn positions_give_furthest(hits: [Hit], timeline: [Hit], terms: Terms, pic
 // The last start among the positions is the last among the unsorted events.
 proof fn positions_give_last_start(hits: [Hit], timeline: [Hit], terms: Terms, picks: [Size]) {
   require has_no_repeat(hits), is_permutation(timeline, hits), attempts.is_in_order(timeline)
-  require timeline.size <= 1 << 48, attempts.is_valid(timeline, terms, picks)
+  require timeline.size <= 1 << 48
+  require picks.is_empty() or attempts.is_within_horizon(timeline, terms, picks)
   require every other: List<Size> {
-    if attempts.is_valid(timeline, terms, other) { other[0] <= picks[0] }
+    if attempts.is_within_horizon(timeline, terms, other) {
+      picks.size > 0 and other[0] <= picks[0]
+    }
   }
 
-  claim is_last_start(hits, terms, timeline[picks[0]].time)
+  claim is_last_start(hits, terms, picks.first().map(at => timeline[at].time))
 
-  positions_are_attempt(hits, timeline, terms, picks)
+  if not picks.is_empty() { positions_are_attempt(hits, timeline, terms, picks) }
   prove every other: List<Hit> {
-    if is_attempt(hits, terms, other) { other[0].time <= timeline[picks[0]].time }
+    if is_attempt(hits, terms, other) and other[0].time <= terms.horizon {
+      picks.size > 0 and other[0].time <= timeline[picks[0]].time
+    }
   } by {
     attempt_has_positions(hits, timeline, terms, other)
   }
