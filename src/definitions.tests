@@ -1,4 +1,4 @@
-import server/scenarios { power_loss, start }
+import server/scenarios { Reply, anonymous, power_loss, start }
 import ./clients { add_funnel, analyst, client, post_events, post_link, token_settings }
 import ./main
 
@@ -49,5 +49,50 @@ test "funnels are listed in pages" {
     second = analyst().get("/funnels?cursor={first.text_at("next")}")
     expect first.int_at("funnels.size") == 100 and second.int_at("funnels.size") == 1
     expect second.json_at("next") == "null"
+  })
+}
+
+fn page(cursor: Str) -> Reply { analyst().get("/funnels?cursor={cursor.percent_encode()}") }
+
+fn ids(reply: Reply) -> List<Text> {
+  List.filled_by(reply.int_at("funnels.size"), at => reply.text_at("funnels.{at}.id"))
+}
+
+fn refuses_cursor(reply: Reply) -> Bool {
+  reply.status() == 400 and reply.text_at("field") == "cursor"
+}
+
+test "following `next` gives each funnel once, even after a deletion and a restart" {
+  with_server(() => {
+    paths = List.filled_by(250, _ => add_funnel(visits))
+    first = analyst().get("/funnels")
+    second = page(first.text_at("next"))
+    third = page(second.text_at("next"))
+    pages = [ids(first), ids(second), ids(third)]
+    expect pages.map(each => each.size) == [100, 100, 50] and third.json_at("next") == "null"
+    expect pages.flat_map(each => each.map(id => "/funnels/{id}")) == paths
+    expect page("").body == first.body
+
+    expect analyst().delete(paths[99]).status() == 204
+    start([])
+    expect page(first.text_at("next")).body == second.body
+  })
+}
+
+test "a bad cursor is refused, after the caller's token and role and an unknown name" {
+  with_server(() => {
+    for _ in 0..101 { _ = add_funnel(visits) }
+
+    next = page("").text_at("next")
+    for bad in ["garbage", "null", next.first_bytes(next.size - 1)] {
+      expect refuses_cursor(page(bad))
+    }
+
+    misspelt = analyst().get("/funnels?cursor=garbage&page=2")
+    expect misspelt.status() == 400
+    expect misspelt.text_at("error") == "unknown_name" and misspelt.text_at("field") == "page"
+    expect refuses_cursor(client("vic").get("/funnels?cursor=garbage"))
+    expect client("web").get("/funnels?cursor=garbage").status() == 403
+    expect anonymous().get("/funnels?cursor=garbage").status() == 401
   })
 }
