@@ -96,3 +96,39 @@ test "a bad cursor is refused, after the caller's token and role and an unknown 
     expect anonymous().get("/funnels?cursor=garbage").status() == 401
   })
 }
+
+// Each way to cut a text short, or to drop, change or add one character.
+fn slips_in(text: Str) -> List<Text> {
+  var slips = List<Text>()
+  for at in 0..=text.size {
+    (before, rest) = (text[..at], text[at..])
+    after = rest[min(1, rest.size)..]
+    slips.extend([copy before, before + after, "{before}A{after}", "{before}={rest}"])
+  }
+
+  slips.filter(slip => slip != text and slip != "")
+}
+
+// A page can't show that a cursor is bad, since a real one gives the first page once all the
+// funnels before it have gone.
+test "whichever funnels are left, a real `next` goes on from its place, and no slip in it works" {
+  deleted = each(0, 100, 102)
+  with_server(() => {
+    paths = List.filled_by(102, _ => add_funnel(visits))
+    next = page("").text_at("next")
+    for path in paths[..deleted] { expect analyst().delete(path).status() == 204 }
+
+    expect ids(page(next)).map(id => "/funnels/{id}") == paths[max(deleted, 100)..]
+    for slip in slips_in(next) + ids(page("")) { expect refuses_cursor(page(slip)) }
+  })
+}
+
+// This keeps a query within the 32 KiB that a request's head may have, even if it's escaped.
+type MadeUp = Text where 1 <= it.size <= 10_000
+
+test "no made-up cursor gets a page" (cursor: MadeUp, has_funnel: Bool) {
+  with_server(() => {
+    if has_funnel { _ = add_funnel(visits) }
+    expect refuses_cursor(page(cursor))
+  })
+}
