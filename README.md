@@ -55,6 +55,8 @@ All three results take `from` and `through`, which are optional days in UTC. The
 
 The results and the list of funnels refuse any query name that they don't take, with or without a value, and case matters. The reply is 400, with the `error` `unknown_name` and one such name as its `field`. A 401, or a 403 for a role that can't use the route, comes first. The other routes ignore a query.
 
+A `cursor` that no page could have given gets 400, with the `field` `cursor`, after those refusals. An empty one means the first page. A real `next` goes on working after funnels are deleted or the server restarts.
+
 **An event** has an `id`, a `name`, an RFC 3339 `time`, and either a `visitor` or an `account`. Its optional `properties` are texts, numbers and booleans.
 
 **A repeat** has the same `id`, name, time, visitor or account, and properties as an event that any application has saved. It counts as `repeated`, saves nothing, and doesn't use up its `id` for the application that repeated it. Any other event gets 409 if its own application has saved one under that `id`. Otherwise it's added, even if another application uses that `id`.
@@ -142,6 +144,7 @@ All of the proofs assume that Stet's store and libraries work as documented.
 - That an event is saved just once, whichever applications send it, in any order or at once, which values are equal, and which events get 409. Tests compare the replies to generated batches from three applications with a plain model.
 - That an `idempotency-key` gets its first reply for a day, and that an application isn't refused after 100,000 of them.
 - That a query with an unknown name is refused, on generated queries.
+- That a made-up or damaged `cursor` is refused, and that a real one outlasts deletions and a restart.
 - That links and funnels are saved as they were posted.
 - Which role a token has, which routes each role may call, and that a viewer changes nothing.
 - That a breakdown, the list of funnels, headers and refusals show a viewer no person's ID, property, filter or delay. A test calls every route under two histories that differ in IDs, properties, filters, links and delays, and compares the replies.

@@ -4,9 +4,9 @@ import json { Json }
 import server/http { Request, Response }
 import server/verbs { Verbs }
 import ./access { Analyst, Viewer }
-import ./funnel { Funnel }
+import ./funnel { Funnel, Matcher }
 import ./query
-import ./state { database }
+import ./state { database, State }
 
 pub fn add_routes(edit router: http.Router<Text>) {
   router.read("GET /funnels", list)
@@ -28,9 +28,23 @@ Listing is Json { writes_null = true }
 fn list(_: Viewer, request: Request, asked: http.Later<Wanted>) -> Listing {
   wanted = query.read_strictly(request, asked)
   database.read(request, state => {
+    if wanted.cursor != "" and not is_cursor(state, wanted.cursor) {
+      fail error.with_field(error.bad_request("isn't the `next` of any page"), "cursor")
+    }
+
     page = state.funnels.all().page(wanted.cursor, 100, (id, row) => Listed { id, name: row.name })
     Listing { funnels: page.items, next: page.next }
   })
+}
+
+// The store checks a cursor, but gives the first page for a bad one, as it may for a real one after
+// deletions. So this pages through a copy that starts with a row which any real cursor is past.
+fn is_cursor(state: State, cursor: Str) -> Bool {
+  var marked = copy state.funnels
+
+  // allow(lost-edit): the copy is only for trying the cursor
+  marked.put("", Funnel { name: "first", steps: [Matcher { event: "any" }], time_limit_seconds: 1 })
+  not marked.all().page(cursor, 1, (id, _) => id == "").items.has(true)
 }
 
 // This isn't for viewers, since a filter may name someone, as by their email address.

@@ -60,6 +60,7 @@ fn set_up_customer(name: Str) -> Customer {
   _ = analyst().put(path, definition)
   _ = post_events([event_json(name, "visit", "visitor {name}", 0, `{"n":1,"s":"a"}`)])
   _ = post_link(name, name)
+  _ = analyst().get("/funnels?cursor=")
   for asked in ["every=day", "property=s&step=1&limit=1"] {
     _ = analyst().get("{path}/breakdown?{asked}&from=2027-01-01&through=2027-01-01")
   }
