@@ -10,7 +10,7 @@ pub type Histories = Map<Person, List<Hit>>
 
 // `accounts` has the owners of the claimed visitors that have been met, so that a link is looked up
 // just once. A source is the visitor or account that an event was posted for.
-pub type People { pub histories: Histories = Map(), accounts: Map<Person, Person> = Map() }
+pub type People { pub readonly histories: Histories = Map(), accounts: Map<Person, Person> = Map() }
 
 // Nobody here is a claimed visitor, and no link is remembered unless its account is here.
 pub spec fn People.follows_links(self, state: State) -> Bool {
@@ -73,6 +73,17 @@ pub fn People.add_if_here(
   }
 
   @add(state, source, hit)
+}
+
+// A list grows in jumps, and with a million people the unused room is an eighth of a result's
+// memory.
+pub fn People.into_histories(take self) -> Histories {
+  claim identical(result, old @histories)
+
+  var histories = take @histories
+  for _, edit hits in histories { hits.shrink_to_fit() }
+
+  histories
 }
 
 fn identify(state: State, person: Person) -> Person {

@@ -76,7 +76,7 @@ fn read_hits(state: State, definition: Funnel, terms: Terms) -> Histories {
     prove history_of(state, definition, person).has(first)
   }
 
-  take people.histories
+  people.into_histories()
 }
 
 // Afterwards lasts for as long as an attempt that starts in the period can.
