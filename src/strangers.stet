@@ -60,7 +60,6 @@ fn claimed_slots(state: State, histories: Histories) -> List<Bool> {
   slot_count = min(1 + slots_per_link * state.links.size(), max_slots)
   var claimed = List.filled(slot_count, false)
   for link in state.links.all() {
-    invariant claimed.size == slot_count
     invariant every visitor: Text {
       if is_claimed_by(state, visitor, histories) and not _rest.rows_left().has(visitor) {
         claimed[slot_of(visitor, slot_count)]

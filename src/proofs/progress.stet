@@ -255,6 +255,7 @@ proof fn furthest_among_stored(
     if gathered.get(person) is some(own) {
       only_reach_matters(own, history, terms, reached.get(person))
     } else {
+      // Someone who was left out has no event in the period, and so started no attempt in it.
       prove every hit in history { not Span.period.covers(hit.time, terms) }
     }
   }
