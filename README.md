@@ -94,7 +94,19 @@ A `cursor` that no page could have given gets 400, with the `field` `cursor`, af
 - **A viewer** gets the same groups and counts for `every` as an analyst, including `pending`, but no medians. They get 403 for `property`, since its groups would show a property's values.
 - **A day's group can be smaller than that day's own report.** Say that someone visits on Monday and gives up, and then visits again on Tuesday and signs up. A report for Monday alone counts them, and so does one for Tuesday. A breakdown of both days counts them once, under Tuesday, since that attempt went further. That's why the groups add up and daily reports don't. It's also why a day's group can shrink when its people come back, or when you ask for a longer period.
 
-**Limits.** A batch has up to 1,000 events in 1 MiB, and any other body 64 KiB. A request's address and headers have up to 32 KiB. A funnel has up to 20 steps and 20 disqualifiers, each with up to 20 filters. A name or an ID has up to 256 bytes. Events and links are kept on disk. A result is worked out on each request, and one for a million people took about 4 seconds and 300 MB. A `one_of` list's length adds nothing to that, but each filter does, and so does each digit of a number that's compared. With all 800 filters, or a number of 60,000 digits, it took about 75 seconds. One that needs over 2 minutes or 2 GiB fails, so ask for fewer days.
+**Limits.** A batch has up to 1,000 events in 1 MiB, and any other body 64 KiB. A request's address and headers have up to 32 KiB. A funnel has up to 20 steps and 20 disqualifiers, each with up to 20 filters. A name or an ID has up to 256 bytes. Events and links are kept on disk.
+
+**A result's time** depends on how many events it reads, how large they are, and how many people they belong to. It's worked out on each request, from every event that has one of the funnel's names, from the period's start until one time limit after its end. Each is read whole, so its properties take time even if the funnel has no filter. One that needs over 2 minutes or 2 GiB fails, so ask for fewer days. These were measured on 4 cores:
+
+| Totals of | Took |
+|-|-|
+| A million people with 3 events each, and no properties | 5 to 6 seconds, and 700 MB |
+| The same, with 23 properties on each event | 18 seconds, and 700 MB |
+| A day's 300,000 visitors, with a limit of an hour | 1 second, and 160 MB |
+| The same day with a limit of 30 days, in which 9 million others came | 6 to 8 seconds, and 200 MB |
+
+- **Filters.** A `one_of` list's length adds nothing, but each filter does, and so does each digit of a number that's compared. With all 800 filters, or a number of 60,000 digits, a million people took about 75 seconds.
+- **People whose events all come after the period** add about 0.6 seconds for each million of their events that are read, or 5 seconds with 23 properties on each. Telling them from the period's people adds up to about a second for each million links that are stored. So enough of them can use up the 2 minutes. But however many there are, they take no memory beyond the store's own cache and about 20 MB.
 
 A breakdown of a million people who each had a different value took 1.3 to 1.9 times as long as the report. It holds each different value in memory, so with values of 700 bytes it took 2.3 times as long, and 1.1 GB. The 2 GiB also covers its reply, so a million different days fit with 3 steps, but not with 20. A viewer's breakdown costs about as much as an analyst's.
 
@@ -105,6 +117,7 @@ Posting 100,000 events took about a second, whether or not they shared a name an
 - Each person counts by their furthest valid attempt among all of their stored events, and nobody who made one is left out. So an abandoned attempt never hides a later one that succeeded.
 - That attempt starts in the period. Its steps are in order, within the time limit and not disqualified, and each uses a different stored event.
 - Of the attempts that go equally far, the one that counts has the earliest event for each step. Equal times go by arrival.
+- Someone whose events all come after the period isn't counted, and their events aren't among those that are gathered for the search. That they can't make a result run out of memory is only tested.
 - An account's events are its own and its claimed visitors', each just once, and nobody else's. A claimed visitor is never counted beside their account.
 - A step's count is the number of people who reached it, so nobody counts twice. No step has more people than the one before it, and `dropped` is the difference.
 - The delays are the medians of those same attempts, rounded down to a millisecond.
@@ -140,6 +153,7 @@ All of the proofs assume that Stet's store and libraries work as documented.
 - Which group of a breakdown each person is in, the groups' values and order, `limit`, and the refusals of a bad query. Tests compare whole replies with the model, with the clock a microsecond to each side of a time limit, and of 24 hours before an event. A script checks that a breakdown takes under three times as long as the report.
 - That a viewer and an analyst get the same groups, with the same counts, on generated funnels and events.
 - That a `one_of` list passes just its own values, however a number is written, and that a long list or text in a filter doesn't slow a result.
+- That one day's results still come when the people who came later wouldn't fit in memory. `stet test --scripts` tries 390,000 of them. slow/a_million_later_people.py tries a million, and is run by hand in an empty folder, with `PROGRAM` and `PORT` set.
 - That a batch's events are all recorded, in its order.
 - That an event is saved just once, whichever applications send it, in any order or at once, which values are equal, and which events get 409. Tests compare the replies to generated batches from three applications with a plain model.
 - That an `idempotency-key` gets its first reply for a day, and that an application isn't refused after 100,000 of them.
