@@ -1,8 +1,7 @@
 # Notes
 
 ## Open questions about the spec
-- Should a viewer get a breakdown by `property`? The ticket that opened the route says that they ask as an analyst does, but its groups are a property's values, which rule 12 hides. So they get 403.
-- Should a viewer's breakdown have medians? That ticket asks for "the same layout", but `pending` is all that it adds to what they may see. So rule 7 stands, and the medians are left out.
+None.
 
 ## Rules that must always hold
 1. A person counts at most once per step, however many devices, tries or repeated events they have.
