@@ -75,7 +75,7 @@ A `cursor` that no page could have given gets 400, with the `field` `cursor`, af
 | `less_than`, `at_most`, `greater_than`, `at_least` | a number `value` |
 | `is_set`, `is_not_set` | nothing |
 
-**An attempt** starts at any event that matches the first step. Each further step needs a later event, within the time limit of that start. If a disqualifying event comes before the attempt is complete or out of time, the attempt counts for nothing. A person counts by the valid attempt that went furthest. NOTES.md has the finer points.
+**An attempt** starts at any event that matches the first step. Each further step needs a later event, within the time limit of that start. If a disqualifying event comes before the attempt is complete or out of time, the attempt counts for nothing, not even for the steps that it had reached. A person counts by the valid attempt that went furthest. NOTES.md has the finer points.
 
 **A breakdown** puts each person in one group, by the attempt that the report counts for that period. That's their furthest valid one, then the first started, with the earliest event for each step. Equal times go by arrival. It takes exactly one of `property` and `every`, and an empty value is the same as leaving that name out. Anything that doesn't fit this table gets 400.
 
@@ -91,10 +91,10 @@ A `cursor` that no page could have given gets 400, with the `field` `cursor`, af
 - A property's largest groups come first. Ties go `false`, `true`, numbers ascending, texts by their bytes, and `null`.
 - The outer `steps` are for everyone. Each list of steps has the report's fields, worked out from just its own people, and their `people` and `dropped` add up to the report's.
 - Each step also has `pending`, which is how many of its `dropped` may still go on. That's anyone with a valid attempt that started in the period and has time left by the server's clock, even if it isn't the one that they count by. An attempt that starts more than 24 hours after that clock makes nobody `pending`, though it counts in every other way.
-- **A viewer** gets the same groups and counts for `every` as an analyst, including `pending`, but no medians. They get 403 for `property`, since its groups would show a property's values.
+- **A viewer** gets the same groups and counts for `every` as an analyst, including `pending`, but no medians. They get 403 for `property`, since its groups would show a property's values. They see a funnel's name and its steps' event names, but not its filters, and small counts aren't hidden from them.
 - **A day's group can be smaller than that day's own report.** Say that someone visits on Monday and gives up, and then visits again on Tuesday and signs up. A report for Monday alone counts them, and so does one for Tuesday. A breakdown of both days counts them once, under Tuesday, since that attempt went further. That's why the groups add up and daily reports don't. It's also why a day's group can shrink when its people come back, or when you ask for a longer period.
 
-**Limits.** A batch has up to 1,000 events in 1 MiB, and any other body 64 KiB. A request's address and headers have up to 32 KiB. A funnel has up to 20 steps and 20 disqualifiers, each with up to 20 filters. A name or an ID has up to 256 bytes. Events and links are kept on disk.
+**Limits.** A batch has up to 1,000 events in 1 MiB, and any other body 64 KiB. A request's address and headers have up to 32 KiB. A funnel has up to 20 steps and 20 disqualifiers, each with up to 20 filters. A name or an ID has up to 256 bytes. Tokens have no quota. Events and links are kept on disk for good, and there's no way to erase a person.
 
 **A result's time** depends on how many events it reads, how large they are, and how many people they belong to. It's worked out on each request, from every event that has one of the funnel's names, from the period's start until one time limit after its end. Each is read whole, so its properties take time even if the funnel has no filter. One that needs over 2 minutes or 2 GiB fails, so ask for fewer days. These were measured on 4 cores:
 
