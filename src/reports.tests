@@ -390,3 +390,81 @@ test "an event that several applications send at once satisfies one step" {
     expect counts(path) == [1, 0]
   })
 }
+
+const open_then_pay = `{"name":"K","steps":[{"event":"open"},{"event":"pay"}],"time_limit_seconds":600,"disqualifiers":[{"event":"quit"}]}`
+
+fn on_march_3(clock: Str) -> Text { "2025-03-03T{clock}Z" }
+
+// The people at both steps of the report, and both medians at the second.
+fn people_and_medians(path: Str) -> List<Int> {
+  report = analyst().get("{path}/report")
+  ["0.people", "1.people", "1.median_ms_since_previous", "1.median_ms_since_start"].map(
+    field => report.int_at("steps.{field}")
+  )
+}
+
+test "a funnel's results follow its events, a link, an edit and a refused batch, until it's gone" {
+  with_server(() => {
+    path = add_funnel(open_then_pay)
+    for n in 1..=4 { act_at("visitor k{n}", [("open", on_march_3("09:00:00"))]) }
+    act_at("visitor k1", [("pay", on_march_3("09:10:00"))])
+    act_at("visitor k2", [("pay", on_march_3("09:10:00.000001"))])
+    act_at("visitor k3", [("quit", on_march_3("09:10:00"))])
+    act_at("visitor k4", [("pay", on_march_3("09:00:01.001")), ("quit", on_march_3("09:00:02"))])
+    expect people_and_medians(path) == [3, 2, 300_500, 300_500]
+
+    act_at("visitor k3", [("open", on_march_3("10:00:00"))])
+    act_at("account k3", [("pay", on_march_3("10:00:30"))])
+    expect counts(path) == [4, 2]
+    expect post_link("k3", "k3").status() == 201 and post_link("k3", "k3").status() == 200
+    claimed = post_link("k3", "kim")
+    expect claimed.status() == 409 and claimed.text_at("error") == "visitor_claimed"
+    expect people_and_medians(path) == [4, 3, 30_000, 30_000]
+
+    longer = open_then_pay.replace("600", "601")
+    expect client("vic").put(path, longer).status() == 403 and counts(path) == [4, 3]
+    expect analyst().put(path, longer).status() == 204
+    expect people_and_medians(path) == [4, 4, 315_000, 315_000]
+
+    // A request that's refused doesn't use up its key.
+    web = client("web").with_header("idempotency-key", "once")
+    good = event_json_at("good", "open", "visitor k5", on_march_3("11:00:00"))
+    bad = good.replace("good", "bad").replace(`"visitor"`, `"account":"kim","visitor"`)
+    refused = web.post("/events", `{"events":[` + "{good},{bad}]}")
+    expect refused.status() == 400 and refused.text_at("field") == "events[1]"
+    expect counts(path) == [4, 4]
+    expect web.post("/events", `{"events":[` + "{good}]}").int_at("added") == 1
+    expect counts(path) == [5, 4]
+
+    expect analyst().delete(path).status() == 204
+    expect analyst().get(path).status() == 404 and analyst().put(path, longer).status() == 404
+    expect analyst().get("{path}/totals").status() == 404 and analyst().delete(path).status() == 404
+    ana = analyst().with_header("idempotency-key", "once")
+    (first, again) = (ana.post("/funnels", open_then_pay), ana.post("/funnels", open_then_pay))
+    expect first.status() == 201 and again.status() == 201
+    expect first.text_at("id") == again.text_at("id")
+    expect counts("/funnels/{first.text_at("id")}") == [5, 3]
+  })
+}
+
+test "a filter tells a number from a text, and takes a null for a missing property" {
+  with_server(() => {
+    for n, properties in [`{"seats":2}`, `{"seats":10}`, `{"seats":"10"}`, `{"seats":null}`, `{}`] {
+      pick = event_json_at("{n}", "pick", "visitor {n}", on_march_3("12:00:00"), properties)
+      expect post_events([pick]).int_at("added") == 1
+    }
+
+    for (condition, expected) in [
+      (`"op":"at_least","value":10`, 1),
+      (`"op":"less_than","value":10`, 1),
+      (`"op":"not_equals","value":10`, 4),
+      (`"op":"one_of","values":[2.0,"10"]`, 2),
+      (`"op":"contains","value":"1"`, 1),
+      (`"op":"is_not_set"`, 2),
+    ] {
+      step = `{"event":"pick","filters":[{"property":"seats",` + condition + "}]}"
+      path = add_funnel(`{"name":"Seats","time_limit_seconds":600,"steps":[` + step + "]}")
+      expect counts(path) == [expected]
+    }
+  })
+}
