@@ -38,14 +38,7 @@ pub fn People.add(edit self, state: State, source: Person, hit: Hit) {
   claim @follows_links(state)
   claim is_added(old @histories, @histories, owner(state, source), hit)
 
-  if edit @histories.get(source) is some(hits) { return hits.push(hit) }
-  if @accounts.get(source) is some(account) {
-    return @histories.get_or_insert(account, []).push(hit)
-  }
-
-  whose = identify(state, source)
-  if whose != source { @accounts[source] = whose }
-  @histories.get_or_insert(whose, []).push(hit)
+  if not @add_if_met(source, hit) { @add_first(source, identify(state, source), hit) }
 }
 
 // Like `add`, but passes over an event of someone who isn't here yet.
@@ -64,15 +57,33 @@ pub fn People.add_if_here(
     identical(self, old self)
   }
 
-  if not @histories.has(source) and not @accounts.has(source) {
-    :visitor(visitor) = source else return
-    if strangers.has(visitor) { return }
-    whose = identify(state, source)
-    if not @histories.has(whose) { return strangers.add(state, @histories, visitor) }
-    @accounts[source] = whose
+  if @add_if_met(source, hit) { return }
+  :visitor(visitor) = source else return
+  if strangers.has(visitor) { return }
+  whose = identify(state, source)
+  if @histories.has(whose) {
+    @add_first(source, whose, hit)
+  } else {
+    strangers.add(state, @histories, visitor)
+  }
+}
+
+// Returns false, and adds nothing, if it isn't yet known whose this source's events are.
+fn People.add_if_met(edit self, source: Person, hit: Hit) -> Bool {
+  if edit @histories.get(source) is some(hits) {
+    hits.push(hit)
+    return true
   }
 
-  @add(state, source, hit)
+  account = @accounts.get(source) else return false
+  @histories.get_or_insert(account, []).push(hit)
+  true
+}
+
+// Adds a source's first event, and remembers whose it was.
+fn People.add_first(edit self, source: Person, whose: Person, hit: Hit) {
+  if whose != source { @accounts[source] = whose }
+  @histories.get_or_insert(whose, []).push(hit)
 }
 
 // A list grows in jumps, and with a million people the unused room is an eighth of a result's
