@@ -12,127 +12,109 @@ import ./strangers { Strangers }
 
 // Reads just the events that could be part of an attempt. The period's come first, since they say
 // whose later ones are needed.
-pub fn read_hits(state: State, definition: Funnel, terms: Terms) -> Histories {
+pub fn read_hits(state: State, funnel: Funnel, terms: Terms) -> Histories {
   claim every person, _ in result { not is_claimed(state, person) }
-  claim has_all_needed(result, state, definition, terms)
+  claim has_all_needed(result, state, funnel, terms)
   claim if state.numbers_each_event() {
     every _, hits in result { has_no_repeat(hits) }
   }
 
   // Nothing is held for someone whose events all come after the period.
   claim every person, _ in result {
-    any hit in history_of(state, definition, person) { hit.time < terms.closes }
+    any hit in history_of(state, funnel, person) { hit.time < terms.closes }
   }
 
-  var people = People()
-  read_span(edit people, state, definition, terms, :period)
+  var people = read_period(state, funnel, terms)
   spec in_period = people.histories
-  read_span(edit people, state, definition, terms, :afterwards)
-  prove every person, _ in people.histories {
-    any hit in history_of(state, definition, person) { hit.time < terms.closes }
-  } by {
-    prove has_hit(people.histories, person, (people.histories.get(person) else [])[0])
-    spec first = (in_period.get(person) else [])[0]
-    prove has_hit(in_period, person, first)
-    history_is_own(state, definition, person)
-    prove history_of(state, definition, person).has(first)
-  }
-
+  read_afterwards(edit people, state, funnel, terms)
+  proof everyone_came_in_period(in_period, state, funnel, terms)
   people.into_histories()
 }
 
-// Afterwards lasts for as long as an attempt that starts in the period can.
-pub type Span = period | afterwards
+// Finds everyone who has an event in the period, with their events in it.
+fn read_period(state: State, funnel: Funnel, terms: Terms) -> People {
+  claim result.follows_links(state)
+  claim has_events_where(result.histories, state, funnel, key => is_in_period(key.1, terms))
 
-fn read_span(edit people: People, state: State, definition: Funnel, terms: Terms, span: Span) {
-  proved require people.follows_links(state)
-  proved require has_only_outside(people.histories, state, definition, terms, span)
-  claim people.follows_links(state)
-  claim every person: Person {
-    every hit: Hit {
-      has_hit(people.histories, person, hit)
-        == (has_hit(old people.histories, person, hit)
-          or (span.covers(hit.time, terms)
-            and span.admits(old people.histories, person)
-            and is_own(state, definition, person, hit)))
+  var people = People()
+  names = funnel.event_names().keys()
+  for at, name in names {
+    invariant people.follows_links(state)
+    invariant has_events_where(people.histories, state, funnel, key => {
+      is_in_period(key.1, terms) and names[..at].has(key.0)
+    })
+
+    for row in rows_in_period(state, name, terms) {
+      invariant people.follows_links(state)
+      invariant has_events_where(people.histories, state, funnel, key => {
+        is_in_period(key.1, terms) and names[..at + 1].has(key.0) and not _rest.rows_left().has(key)
+      })
+
+      (_, time, arrival) = row.key()
+      saved = row.value()
+      hit = funnel.hit(name, time, arrival, saved.properties) else continue
+      people.add(state, saved.person, hit)
     }
   }
 
-  claim are_tidy(people.histories, state)
+  people
+}
 
-  spec before = people.histories
-  spec var seen = SpecSet<EventKey>()  // the keys that have been read
+// Adds those people's later events, for as long as an attempt from the period can last. It passes
+// over everyone else's.
+fn read_afterwards(edit people: People, state: State, funnel: Funnel, terms: Terms) {
+  proved require people.follows_links(state)
+  proved require has_events_where(people.histories, state, funnel, key => {
+    is_in_period(key.1, terms)
+  })
+
+  claim people.follows_links(state)
+  claim has_gained_where(people.histories, old people.histories, state, funnel, key => {
+    is_afterwards(key.1, terms)
+  })
+
+  spec in_period = people.histories
   var strangers = Strangers()
-  names = definition.event_names()
-  for name in names {
-    invariant people.follows_links(state) and are_tidy(people.histories, state)
-    invariant span is :period or strangers.are_outside(state, people.histories)
-    invariant has_just(people.histories, before, state, definition, span, seen)
-    invariant every key: EventKey {
-      seen.has(key)
-        == (names.has(key.0) and not _rest.has(key.0) and is_to_read(state, key, terms, span))
-    }
+  names = funnel.event_names().keys()
+  for at, name in names {
+    invariant people.follows_links(state) and strangers.are_outside(state, people.histories)
+    invariant has_gained_where(people.histories, in_period, state, funnel, key => {
+      is_afterwards(key.1, terms) and names[..at].has(key.0)
+    })
 
-    spec earlier = seen
-    for row in events_named(state, name, terms, span) {
-      invariant people.follows_links(state) and are_tidy(people.histories, state)
-      invariant span is :period or strangers.are_outside(state, people.histories)
-      invariant has_just(people.histories, before, state, definition, span, seen)
-      invariant every key: EventKey {
-        seen.has(key)
-          == (earlier.has(key)
-            or (key.0 == name
-              and is_to_read(state, key, terms, span)
-              and not _rest.rows_left().has(key)))
-      }
+    for row in rows_afterwards(state, name, terms) {
+      invariant people.follows_links(state) and strangers.are_outside(state, people.histories)
+      invariant has_gained_where(people.histories, in_period, state, funnel, key => {
+        is_afterwards(key.1, terms)
+          and names[..at + 1].has(key.0)
+          and not _rest.rows_left().has(key)
+      })
 
       (_, time, arrival) = row.key()
-      proof unseen_arrival_is_new(
-        people.histories,
-        before,
-        state,
-        definition,
-        terms,
-        span,
-        seen,
-        row.key(),
-      )
-      spec seen = seen.with_key(row.key())
       saved = row.value()
-      hit = definition.hit(name, time, arrival, saved.properties) else continue
-      match span {
-        :period => people.add(state, saved.person, hit)
-        :afterwards => people.add_if_here(state, saved.person, hit, edit strangers)
-      }
+      hit = funnel.hit(name, time, arrival, saved.properties) else continue
+      people.add_if_here(state, saved.person, hit, edit strangers)
     }
   }
 }
 
-// Walks the events that have this name, and are in this span.
-fn events_named(
-  state: State,
-  name: Str,
-  terms: Terms,
-  span: Span,
-) -> store.Iter<EventKey, Event, store.OnDisk> {
-  claim not result.has_started and result.plan.is_exact and not result.plan.is_limited
-  claim identical(result.rows_left(), result.plan.rows)
-  claim every key: EventKey {
-    identical(
-      result.plan.rows.get(key),
-      if key.0 == name and span.covers(key.1, terms) { state.events.row(key) } else { none },
-    )
-  }
+type Rows = store.Iter<EventKey, Event, store.OnDisk>
 
-  ends = terms.closes + terms.time_limit
+fn rows_in_period(state: State, name: Str, terms: Terms) -> Rows {
+  claim walks_rows_where(result, state, key => key.0 == name and is_in_period(key.1, terms))
+
   proof bounds(name, terms.opens)
   proof bounds(name, terms.closes)
+  state.events.all().under(name).from((name, terms.opens)).before(some((name, terms.closes)))
+}
+
+fn rows_afterwards(state: State, name: Str, terms: Terms) -> Rows {
+  claim walks_rows_where(result, state, key => key.0 == name and is_afterwards(key.1, terms))
+
+  ends = terms.closes + terms.time_limit
+  proof bounds(name, terms.closes)
   proof bounds(name, ends)
-  named = state.events.all().under(name)
-  match span {
-    :period => named.from((name, terms.opens)).before(some((name, terms.closes)))
-    :afterwards => named.from((name, terms.closes)).through((name, ends))
-  }
+  state.events.all().under(name).from((name, terms.closes)).through((name, ends))
 }
 
 pub spec fn is_claimed(state: State, person: Person) -> Bool {

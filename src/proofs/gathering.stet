@@ -8,68 +8,53 @@ spec fn has_hit(histories: Histories, person: Person, hit: Hit) -> Bool {
 }
 
 // Everyone here has an event, and no event twice.
-spec fn are_tidy(histories: Histories, state: State) -> Bool {
+spec fn has_distinct_events_for_each(histories: Histories, state: State) -> Bool {
   every _, hits in histories {
     not hits.is_empty() and if state.numbers_each_event() { has_no_repeat(hits) }
   }
 }
 
 // Whether the event under this key is this person's, under any of their IDs, and means `hit`.
-spec fn stored_as(
-  state: State,
-  definition: Funnel,
-  key: EventKey,
-  person: Person,
-  hit: Hit,
-) -> Bool {
+spec fn stored_as(state: State, funnel: Funnel, key: EventKey, person: Person, hit: Hit) -> Bool {
   state.events.row(key) is some(saved)
     and owner(state, saved.person) == person
-    and definition.hit(key.0, key.1, key.2, saved.properties) == hit
+    and funnel.hit(key.0, key.1, key.2, saved.properties) == hit
 }
 
-spec fn is_own(state: State, definition: Funnel, person: Person, hit: Hit) -> Bool {
-  any key: EventKey { stored_as(state, definition, key, person, hit) }
+spec fn is_own(state: State, funnel: Funnel, person: Person, hit: Hit) -> Bool {
+  any key: EventKey { stored_as(state, funnel, key, person, hit) }
 }
 
-pub proof fn history_is_own(state: State, definition: Funnel, person: Person) {
+pub proof fn history_is_own(state: State, funnel: Funnel, person: Person) {
   claim every hit: Hit {
-    history_of(state, definition, person).has(hit) == is_own(state, definition, person, hit)
+    history_of(state, funnel, person).has(hit) == is_own(state, funnel, person, hit)
   }
 }
 
-pub spec fn Span.covers(self, time: Moment, terms: Terms) -> Bool {
-  match self {
-    :period => terms.opens <= time < terms.closes
-    :afterwards => terms.closes <= time and time - terms.closes <= terms.time_limit
-  }
-}
+pub spec fn is_in_period(time: Moment, terms: Terms) -> Bool { terms.opens <= time < terms.closes }
 
-// Whether this person's events in this span are kept, given who was there before it was read.
-spec fn Span.admits(self, before: Histories, person: Person) -> Bool {
-  self is :period or before.has(person)
+// It's after the period, but an attempt that started in the period could still be under way.
+spec fn is_afterwards(time: Moment, terms: Terms) -> Bool {
+  terms.closes <= time and time - terms.closes <= terms.time_limit
 }
 
 pub spec fn is_in_reach(time: Moment, terms: Terms) -> Bool {
-  Span.period.covers(time, terms) or Span.afterwards.covers(time, terms)
-}
-
-spec fn is_to_read(state: State, key: EventKey, terms: Terms, span: Span) -> Bool {
-  state.events.row(key) is not none and span.covers(key.1, terms)
+  is_in_period(time, terms) or is_afterwards(time, terms)
 }
 
 // It has everyone who has an event in the period, with just their events that are in reach.
 pub spec fn has_all_needed(
   histories: Histories,
   state: State,
-  definition: Funnel,
+  funnel: Funnel,
   terms: Terms,
 ) -> Bool {
   every person: Person {
     every hit: Hit {
       has_hit(histories, person, hit)
-        == (is_own(state, definition, person, hit)
-          and (Span.period.covers(hit.time, terms)
-            or (Span.afterwards.covers(hit.time, terms) and histories.has(person))))
+        == (is_own(state, funnel, person, hit)
+          and (is_in_period(hit.time, terms)
+            or (is_afterwards(hit.time, terms) and histories.has(person))))
     }
   }
 }
@@ -94,62 +79,58 @@ proof fn bound_goes_by_time(name: Text, time: Moment, key: EventKey) {
   claim if key.0 == name { prefix((name, time)).follows(key) == (key.1 < time) }
 }
 
-// What was read before this span is stored, and none of it is in the span.
-spec fn has_only_outside(
+// It has just the stored events whose keys pass this test, each once, and under their owners.
+spec fn has_events_where(
   histories: Histories,
   state: State,
-  definition: Funnel,
-  terms: Terms,
-  span: Span,
+  funnel: Funnel,
+  is_read: pure fn(EventKey) -> Bool,
 ) -> Bool {
-  are_tidy(histories, state) and every person: Person {
+  has_distinct_events_for_each(histories, state) and every person: Person {
     every hit: Hit {
-      if has_hit(histories, person, hit) {
-        is_own(state, definition, person, hit) and not span.covers(hit.time, terms)
-      }
+      has_hit(histories, person, hit)
+        == any key: EventKey { is_read(key) and stored_as(state, funnel, key, person, hit) }
     }
   }
 }
 
-// Whether `histories` has what it had before, what the span admits from these keys, and no more.
-spec fn has_just(
+// It has the same people as before. They've gained just their stored events whose keys pass this
+// test, and have none twice.
+spec fn has_gained_where(
   histories: Histories,
   before: Histories,
   state: State,
-  definition: Funnel,
-  span: Span,
-  keys: SpecSet<EventKey>,
+  funnel: Funnel,
+  is_read: pure fn(EventKey) -> Bool,
 ) -> Bool {
-  every person: Person {
-    span.admits(histories, person) == span.admits(before, person)
+  has_distinct_events_for_each(histories, state) and every person: Person {
+    histories.has(person) == before.has(person) and every hit: Hit {
+      has_hit(histories, person, hit)
+        == (has_hit(before, person, hit)
+          or (before.has(person)
+            and any key: EventKey { is_read(key) and stored_as(state, funnel, key, person, hit) }))
+    }
   }
-    and every person: Person {
-      every hit: Hit {
-        has_hit(histories, person, hit)
-          == (has_hit(before, person, hit)
-            or (span.admits(before, person) and any key: EventKey {
-              keys.has(key) and stored_as(state, definition, key, person, hit)
-            }))
-      }
+}
+
+// A walk that hasn't started, and will give just the stored rows whose keys pass this test.
+spec fn walks_rows_where(rows: Rows, state: State, is_wanted: pure fn(EventKey) -> Bool) -> Bool {
+  not rows.has_started
+    and rows.plan.is_exact
+    and not rows.plan.is_limited
+    and identical(rows.rows_left(), rows.plan.rows)
+    and every key: EventKey {
+      identical(rows.plan.rows.get(key), if is_wanted(key) { state.events.row(key) } else { none })
     }
 }
 
-proof fn unseen_arrival_is_new(
-  histories: Histories,
-  before: Histories,
-  state: State,
-  definition: Funnel,
-  terms: Terms,
-  span: Span,
-  seen: SpecSet<EventKey>,
-  key: EventKey,
-) {
-  require has_only_outside(before, state, definition, terms, span)
-  require has_just(histories, before, state, definition, span, seen)
-  require is_to_read(state, key, terms, span), not seen.has(key)
-  claim if state.numbers_each_event() {
-    every _, own in histories {
-      every hit in own { hit.arrival != key.2 }
-    }
+proof fn everyone_came_in_period(histories: Histories, state: State, funnel: Funnel, terms: Terms) {
+  require has_events_where(histories, state, funnel, key => is_in_period(key.1, terms))
+  claim every person, hits in histories {
+    any hit in history_of(state, funnel, person) { hit.time < terms.closes }
+  } by {
+    prove has_hit(histories, person, hits[0])
+    history_is_own(state, funnel, person)
+    prove history_of(state, funnel, person).has(hits[0])
   }
 }

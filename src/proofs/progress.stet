@@ -103,7 +103,7 @@ proof fn furthest_among_stored(
       only_reach_matters(own, history, terms, reached.get(person))
     } else {
       // Someone who was left out has no event in the period, and so started no attempt in it.
-      prove every hit in history { not gathering.Span.period.covers(hit.time, terms) }
+      prove every hit in history { not gathering.is_in_period(hit.time, terms) }
     }
   }
 }
