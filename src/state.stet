@@ -5,7 +5,8 @@ import ./event { Name, Person, Properties }
 import ./funnel { Funnel }
 
 // An event's name, its time, and how many events arrived before it. The last part orders events
-// that have the same time. A report reads one range of these keys for each name in its funnel.
+// that have the same time. A result reads two ranges of these keys for each name in its funnel: the
+// period, and the time limit after it.
 pub type EventKey = (Text, Moment, Int)
 
 // `sender` is the application that posted the event, and `id` is what that application calls it.

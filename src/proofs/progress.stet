@@ -1,10 +1,14 @@
 // The lemmas that carry the proof of the furthest attempt up to the stored events.
 part of progress
 
+// A list that's only in a proof may have any size, but one in running code has at most this many
+// items. The lemmas need to know that, so that a position in the timeline fits in a Size.
+spec fn fits_in_memory(timeline: [Hit]) -> Bool { timeline.size <= 1 << 48 }
+
 // The search's best positions in a timeline are the furthest attempt among the unsorted events.
 proof fn positions_give_furthest(hits: [Hit], timeline: [Hit], terms: Terms, picks: [Size]) {
   require has_no_repeat(hits), is_permutation(timeline, hits), attempts.is_in_order(timeline)
-  require timeline.size <= 1 << 48
+  require fits_in_memory(timeline)
   require picks.is_empty() or attempts.is_valid(timeline, terms, picks)
   require every other: List<Size> {
     if attempts.is_valid(timeline, terms, other) { attempts.is_as_good(picks, other) }
@@ -27,7 +31,7 @@ proof fn positions_give_furthest(hits: [Hit], timeline: [Hit], terms: Terms, pic
 // The last start among the positions is the last among the unsorted events.
 proof fn positions_give_last_start(hits: [Hit], timeline: [Hit], terms: Terms, picks: [Size]) {
   require has_no_repeat(hits), is_permutation(timeline, hits), attempts.is_in_order(timeline)
-  require timeline.size <= 1 << 48
+  require fits_in_memory(timeline)
   require picks.is_empty() or attempts.is_within_horizon(timeline, terms, picks)
   require every other: List<Size> {
     if attempts.is_within_horizon(timeline, terms, other) {
@@ -65,7 +69,7 @@ spec fn positions(timeline: [Hit], attempt: [Hit]) -> List<Size> {
 }
 
 proof fn attempt_has_positions(hits: [Hit], timeline: [Hit], terms: Terms, attempt: [Hit]) {
-  require is_timeline_of(timeline, hits), is_attempt(hits, terms, attempt), timeline.size <= 1 << 48
+  require is_timeline_of(timeline, hits), is_attempt(hits, terms, attempt), fits_in_memory(timeline)
 
   spec picks = positions(timeline, attempt)
   claim picks.size == attempt.size
