@@ -87,18 +87,18 @@ fn breakdown_for(
 ) -> Breakdown {
   claim succeeds
     == (reports.can_answer(state, id, period)
-      and state.funnels.row(id) is some(definition)
-      and basis.suits(definition)
+      and state.funnels.row(id) is some(funnel)
+      and basis.suits(funnel)
       and (role is :analyst or basis is :time(_)))
 
   // The outer steps are the report's. Each of its people is in just one of the other lists of
   // steps.
-  claim if succeeds and state.numbers_each_event() and state.funnels.row(id) is some(definition) {
-    result.name == definition.name and any reached: Progress {
-      is_progress(state, definition, period.opens(), period.closes(), now + 24h, reached)
-        and are_steps_of(result.steps, definition, reached, now, role)
+  claim if succeeds and state.numbers_each_event() and state.funnels.row(id) is some(funnel) {
+    result.name == funnel.name and any progress: Progress {
+      is_progress(state, funnel, period.opens(), period.closes(), now + 24h, progress)
+        and are_steps_of(result.steps, funnel, progress, now, role)
         and any parts: List<Progress> {
-          is_split_of(parts, reached) and result.shows(definition, parts, now, role)
+          is_split_of(parts, progress) and result.shows(funnel, parts, now, role)
         }
     }
   }
@@ -125,15 +125,15 @@ fn breakdown_for(
     fail error.forbidden("only an analyst may group by `property`")
   }
 
-  (funnel, found) = reports.measure(state, id, period, horizon: now + max_ahead)
+  (funnel, progress) = reports.measure(state, id, period, horizon: now + max_ahead)
   chosen = match basis {
-    :property(property) => grouping.by_property(state, funnel, found, property)
-    :time(interval) => grouping.over_time(found, interval)
+    :property(property) => grouping.by_property(state, funnel, progress, property)
+    :time(interval) => grouping.over_time(progress, interval)
   }
 
-  steps = steps_of(funnel, found, now, role)
-  spec measured = (funnel, found)
-  parts = chosen.split(found)
+  steps = steps_of(funnel, progress, now, role)
+  spec measured = (funnel, progress)
+  parts = chosen.split(progress)
   groups = List.filled_by(chosen.shown.size, at => Group {
     value: chosen.shown.value_at(at),
     steps: steps_of(funnel, parts[at], now, role),
@@ -151,17 +151,17 @@ fn breakdown_for(
   reply
 }
 
-fn steps_of(funnel: Funnel, people: Progress, now: Moment, role: Role) -> List<Step> {
-  claim are_steps_of(result, funnel, people, now, role)
+fn steps_of(funnel: Funnel, progress: Progress, now: Moment, role: Role) -> List<Step> {
+  claim are_steps_of(result, funnel, progress, now, role)
 
-  totals = tally.totals(funnel, people)
+  totals = tally.totals(funnel, progress)
   List.filled_by(totals.size, step => Step {
     report: format.Flat(StepReport {
       total: format.Flat(totals[step]),
       delays: format.Flat(
-        if role is :analyst { tally.delays(step, people) } else { StepDelays {} }
+        if role is :analyst { tally.delays(step, progress) } else { StepDelays {} }
       ),
     }),
-    pending: tally.pending(funnel, step, people, now),
+    pending: tally.pending(funnel, step, progress, now),
   })
 }

@@ -52,18 +52,18 @@ fn show(_: Analyst, request: Request, id: Str) -> Funnel {
   error.found(database.read(request, state => state.funnels.get(id)))
 }
 
-fn add(analyst: Analyst, request: Request, definition: Funnel) -> Response {
+fn add(analyst: Analyst, request: Request, funnel: Funnel) -> Response {
   database.write(request, analyst.caller, (state, tx) => {
     id = tx.new_id()
-    state.funnels.insert(id, definition)
+    state.funnels.insert(id, funnel)
     http.json(201, json.object().put("id", id).finish())
   })
 }
 
-fn redefine(analyst: Analyst, request: Request, id: Str, definition: Funnel) -> Response {
+fn redefine(analyst: Analyst, request: Request, id: Str, funnel: Funnel) -> Response {
   database.write(request, analyst.caller, (state, _) => {
     if not state.funnels.has(id) { fail error.not_found() }
-    state.funnels.put(id, definition)
+    state.funnels.put(id, funnel)
     http.empty(204)
   })
 }

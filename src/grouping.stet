@@ -12,8 +12,8 @@ import ./state { State }
 // each group that's kept, by its id, in the order of the reply.
 pub data Grouping { ids: List<Int>, shown: Map<Int, json.Tree> }
 
-pub fn over_time(reached: Progress, interval: Interval) -> Grouping {
-  ids = reached.map((_, standing) => interval.first_day(standing.attempt[0].time))
+pub fn over_time(progress: Progress, interval: Interval) -> Grouping {
+  ids = progress.map((_, standing) => interval.first_day(standing.attempt[0].time))
   days = Set.of(ids).keys().sorted()
   Grouping { ids, shown: Map.of(days, day => (day, json.Tree.text(calendar.day_text(day)))) }
 }
@@ -25,15 +25,15 @@ pub data Property { name: Name, step: Size, limit: Limit }
 
 pub fn by_property(
   state: State,
-  definition: Funnel,
-  reached: Progress,
+  funnel: Funnel,
+  progress: Progress,
   property: Property,
 ) -> Grouping {
-  require property.step < definition.steps.size
+  require property.step < funnel.steps.size
 
   // A group's id is its position here.
-  var sizes = Map<Label, Int>(), ids = List.filled(reached.size, 0)
-  each_value(state, definition, reached, property, (person, label) => {
+  var sizes = Map<Label, Int>(), ids = List.filled(progress.size, 0)
+  each_value(state, funnel, progress, property, (person, label) => {
     id = sizes.position_or_insert(label, 0)
     sizes.value_at(id) += 1
     ids[person] = id
@@ -43,19 +43,19 @@ pub fn by_property(
   Grouping { ids, shown: Map.of(kept, id => (id, sizes.key_at(id).as_json())) }
 }
 
-// Calls `visit` once for each person, with their position in `reached` and their label. It walks
+// Calls `visit` once for each person, with their position in `progress` and their label. It walks
 // the step's events once more, so that only the values that count are ever held in memory.
 fn each_value(
   state: State,
-  definition: Funnel,
-  reached: Progress,
+  funnel: Funnel,
+  progress: Progress,
   property: Property,
   visit: fn(Int, Label),
 ) {
   var people = Map<Int, Int>()  // by the arrival number of their event for this step
   var times = List<Moment>()
-  for person in 0..reached.size {
-    if reached.value_at(person).attempt.get(property.step) is some(hit) {
+  for person in 0..progress.size {
+    if progress.value_at(person).attempt.get(property.step) is some(hit) {
       people[hit.arrival] = person
       times.push(hit.time)
     } else {
@@ -64,7 +64,7 @@ fn each_value(
   }
 
   (first, last) = (times.min() else return, times.max() else return)
-  name = definition.steps[property.step].event
+  name = funnel.steps[property.step].event
   for row in state.events.all().under(name).from((name, first)).through((name, last)) {
     (_, _, arrival) = row.key()
     person = people.get(arrival) else continue
@@ -73,17 +73,17 @@ fn each_value(
 }
 
 // Returns the people of each group that's shown, and last of all, everyone else.
-pub fn Grouping.split(self, take reached: Progress) -> List<Progress> {
-  require @ids.size == reached.size
+pub fn Grouping.split(self, take progress: Progress) -> List<Progress> {
+  require @ids.size == progress.size
   claim result.size == @shown.size + 1
-  claim is_split_of(result, old reached)
+  claim is_split_of(result, old progress)
   claim every step: Int {
-    result.sum(part => reaching(part, step)) == reaching(old reached, step)
+    result.sum(part => reaching(part, step)) == reaching(old progress, step)
   }
 
-  spec all = reached.entry_list()
+  spec all = progress.entry_list()
   var parts = List.filled(@shown.size + 1, Progress())
-  for at, (person, standing) in reached.into_list() {
+  for at, (person, standing) in progress.into_list() {
     invariant parts.size == @shown.size + 1
 
     // Each part has just those of its people who are done.
@@ -110,6 +110,6 @@ pub fn Grouping.split(self, take reached: Progress) -> List<Progress> {
 fn Grouping.place_of(self, person: Int) -> Int { @shown.position(@ids[person]) else @shown.size }
 
 // How many of these people reached this step.
-pub spec fn reaching(people: Progress, step: Int) -> Int {
-  people.count((_, standing) => standing.attempt.size > step)
+pub spec fn reaching(progress: Progress, step: Int) -> Int {
+  progress.count((_, standing) => standing.attempt.size > step)
 }

@@ -7,27 +7,27 @@ import ./progress { Progress, Standing }
 import ./state { State }
 import ./tally { StepDelays, StepTotal }
 
-// `reached` has everyone who made a valid attempt, with where they stand, and nobody else.
+// `progress` has everyone who made a valid attempt, with where they stand, and nobody else.
 pub spec fn is_progress(
   state: State,
-  definition: Funnel,
+  funnel: Funnel,
   opens: Moment,
   closes: Moment,
   horizon: Moment,
-  reached: Progress,
+  progress: Progress,
 ) -> Bool {
-  time_limit = Duration.from_seconds(definition.time_limit_seconds)
-  terms = Terms { step_count: definition.steps.size, time_limit, opens, closes, horizon }
+  time_limit = Duration.from_seconds(funnel.time_limit_seconds)
+  terms = Terms { step_count: funnel.steps.size, time_limit, opens, closes, horizon }
   every person: Person {
-    is_standing(history_of(state, definition, person), terms, reached.get(person))
+    is_standing(history_of(state, funnel, person), terms, progress.get(person))
   }
 }
 
 // Every stored event that's this person's and means something for the funnel, whatever its time.
-pub spec fn history_of(state: State, definition: Funnel, person: Person) -> [Hit] {
+pub spec fn history_of(state: State, funnel: Funnel, person: Person) -> [Hit] {
   state.events.entries().filter_map((((name, time, arrival), saved)) => {
     if owner(state, saved.person) == person {
-      definition.hit(name, time, arrival, saved.properties)
+      funnel.hit(name, time, arrival, saved.properties)
     } else {
       none
     }
@@ -67,10 +67,10 @@ pub spec fn is_during(hit: Hit, terms: Terms, attempt: [Hit]) -> Bool {
 
 // A person has a standing just if they made a valid attempt.
 pub spec fn is_standing(history: [Hit], terms: Terms, standing: Standing?) -> Bool {
-  found = standing else return is_furthest(history, terms, [])
-  is_attempt(history, terms, found.attempt)
-    and is_furthest(history, terms, found.attempt)
-    and is_last_start(history, terms, found.last_start)
+  stands = standing else return is_furthest(history, terms, [])
+  is_attempt(history, terms, stands.attempt)
+    and is_furthest(history, terms, stands.attempt)
+    and is_last_start(history, terms, stands.last_start)
 }
 
 // Of the attempts that start by the horizon, one started at this time, and none later. It's none
@@ -101,29 +101,29 @@ pub spec fn is_furthest(history: [Hit], terms: Terms, attempt: [Hit]) -> Bool {
 }
 
 // A step's total counts each person who got at least that far once.
-pub spec fn is_total(definition: Funnel, reached: Progress, step: Size, total: StepTotal) -> Bool {
-  step < definition.steps.size
-    and total.event == definition.steps[step].event
-    and total.people == reached.count((_, standing) => standing.attempt.size > step)
+pub spec fn is_total(funnel: Funnel, progress: Progress, step: Size, total: StepTotal) -> Bool {
+  step < funnel.steps.size
+    and total.event == funnel.steps[step].event
+    and total.people == progress.count((_, standing) => standing.attempt.size > step)
     and total.dropped
       == if step == 0 {
         0
       } else {
-        reached.count((_, standing) => standing.attempt.size > step - 1) - total.people
+        progress.count((_, standing) => standing.attempt.size > step - 1) - total.people
       }
 }
 
 // It counts those who stopped just before this step, and whose latest attempt has time left.
 pub spec fn is_pending(
-  definition: Funnel,
-  reached: Progress,
+  funnel: Funnel,
+  progress: Progress,
   step: Size,
   now: Moment,
   pending: Int,
 ) -> Bool {
   if step == 0 { return pending == 0 }
-  time_limit = Duration.from_seconds(definition.time_limit_seconds)
-  pending == reached.count((_, standing) => {
+  time_limit = Duration.from_seconds(funnel.time_limit_seconds)
+  pending == progress.count((_, standing) => {
     standing.attempt.size == step and has_time_left(standing.last_start, time_limit, now)
   })
 }
@@ -143,28 +143,28 @@ pub proof fn last_start_decides(history: [Hit], terms: Terms, last_start: Moment
 }
 
 // Each person is in exactly one part, with the same standing, and the parts have nobody else.
-pub spec fn is_split_of(parts: [Progress], reached: Progress) -> Bool {
-  every person, _ in reached {
+pub spec fn is_split_of(parts: [Progress], progress: Progress) -> Bool {
+  every person, _ in progress {
     any part in parts { part.has(person) }
   }
     and every at, part in parts {
       every person, standing in part {
-        reached.get(person) == standing
+        progress.get(person) == standing
           and every other in 0..parts.size { other == at or not parts[other].has(person) }
       }
     }
 }
 
 // The first step has no delays. A later one has the medians of just those who reached it.
-pub spec fn are_delays(reached: Progress, step: Size, delays: StepDelays) -> Bool {
+pub spec fn are_delays(progress: Progress, step: Size, delays: StepDelays) -> Bool {
   if step == 0 { return delays == StepDelays {} }
-  is_median_ms(spans(reached, step - 1, step), delays.median_ms_since_previous)
-    and is_median_ms(spans(reached, 0, step), delays.median_ms_since_start)
+  is_median_ms(spans(progress, step - 1, step), delays.median_ms_since_previous)
+    and is_median_ms(spans(progress, 0, step), delays.median_ms_since_start)
 }
 
 // How long each person who reached the later step took to get there from the earlier one.
-pub spec fn spans(reached: Progress, earlier: Int, later: Int) -> [Duration] {
-  reached.entry_list().filter_map(entry => {
+pub spec fn spans(progress: Progress, earlier: Int, later: Int) -> [Duration] {
+  progress.entry_list().filter_map(entry => {
     attempt = entry.value.attempt
     if 0 <= earlier <= later < attempt.size {
       attempt[later].time - attempt[earlier].time

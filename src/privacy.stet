@@ -12,8 +12,8 @@ fn outcome_in(state: State, id: Str, period: Period) -> Outcome {
 
 // What a viewer may know of a funnel: whether it exists, its name, and its steps' event names.
 fn outline_in(state: State, id: Str) -> (Text, List<Text>)? {
-  definition = try state.funnels.get(id)
-  (definition.name, definition.steps.map(step => step.event))
+  funnel = try state.funnels.get(id)
+  (funnel.name, funnel.steps.map(step => step.event))
 }
 
 // Two stores may differ in every event, link, filter, disqualifier and time limit. If the funnel

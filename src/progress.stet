@@ -18,43 +18,41 @@ pub data Standing { attempt: List<Hit>, last_start: Moment? }
 pub type Progress = Map<Person, Standing>
 
 // Counts the attempts that started at `opens` or later, and before `closes`.
-pub fn in_funnel(
+pub fn progress_in(
   state: State,
-  definition: Funnel,
+  funnel: Funnel,
   opens: Moment,
   closes: Moment,
   horizon: Moment,
 ) -> Progress {
   // `State.rules` proves that the condition holds of every state that the server saves.
-  claim if state.numbers_each_event() {
-    is_progress(state, definition, opens, closes, horizon, result)
-  }
+  claim if state.numbers_each_event() { is_progress(state, funnel, opens, closes, horizon, result) }
 
   // A claimed visitor is never counted beside their account.
   claim every person, _ in result { not is_claimed(state, person) }
 
-  time_limit = Duration.from_seconds(definition.time_limit_seconds)
-  terms = Terms { step_count: definition.steps.size, time_limit, opens, closes, horizon }
-  gathered = gathering.read_hits(state, definition, terms)
+  time_limit = Duration.from_seconds(funnel.time_limit_seconds)
+  terms = Terms { step_count: funnel.steps.size, time_limit, opens, closes, horizon }
+  gathered = gathering.read_hits(state, funnel, terms)
   spec histories = gathered
   progress = of_each(gathered, terms)
   proof if state.numbers_each_event() {
-    furthest_among_stored(state, definition, terms, histories, progress)
+    furthest_among_stored(state, funnel, terms, histories, progress)
   }
 
   progress
 }
 
-fn of_each(take people: Histories, terms: Terms) -> Progress {
-  claim every person, _ in result { (old people).has(person) }
-  claim every person, hits in old people {
+fn of_each(take histories: Histories, terms: Terms) -> Progress {
+  claim every person, _ in result { (old histories).has(person) }
+  claim every person, hits in old histories {
     if has_no_repeat(hits) { is_standing(hits, terms, result.get(person)) }
   }
 
   var progress = Progress()
   spec var done = 0
-  spec all = people.entry_list()
-  for person, hits in take people {
+  spec all = histories.entry_list()
+  for person, hits in take histories {
     invariant every at in done..all.size { not progress.has(all[at].key) }
 
     // Everyone so far has their furthest attempt.

@@ -60,14 +60,14 @@ test "progress agrees with a plain model, whatever the links and the order of ar
   }
 
   funnel = json.decode<Funnel>(definition)
-  found = in_funnel(
+  progress = progress_in(
     state,
     funnel,
     Moment.from_seconds(opens),
     Moment.from_seconds(closes),
     Moment.epoch(),
   )
-  expect Map.of_pairs(found.map((person, standing) => (person, Int(standing.attempt.size))))
+  expect Map.of_pairs(progress.map((person, standing) => (person, Int(standing.attempt.size))))
     == expected
 }
 
@@ -82,8 +82,9 @@ test "in any funnel, each person's times are those of the model's furthest attem
     case = model.random_case(edit rng)
     funnel = json.decode<Funnel>(case.funnel_json())
     (opens, closes) = (model.midnight - 1s * rng.below(8), model.midnight + 1s * rng.below(8))
-    found = in_funnel(stored(case), funnel, opens, closes, model.midnight)
-    times = found.map((person, standing) => (label(person), standing.attempt.map(hit => hit.time)))
+    progress = progress_in(stored(case), funnel, opens, closes, model.midnight)
+    times =
+      progress.map((person, standing) => (label(person), standing.attempt.map(hit => hit.time)))
     expect Map.of_pairs(times) == case.progress(opens, closes)
   }
 }
@@ -101,14 +102,15 @@ test "people who only come after a period never change it, however they're linke
       crowded.acts.push(model.Act { ..act, person, time: closes + 1s * rng.below(4) })
     }
 
-    found = in_funnel(
+    progress = progress_in(
       stored(crowded),
       json.decode<Funnel>(case.funnel_json()),
       opens,
       closes,
       model.midnight,
     )
-    times = found.map((person, standing) => (label(person), standing.attempt.map(hit => hit.time)))
+    times =
+      progress.map((person, standing) => (label(person), standing.attempt.map(hit => hit.time)))
     expect Map.of_pairs(times) == case.progress(opens, closes)
   }
 }

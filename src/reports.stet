@@ -8,7 +8,7 @@ import server/verbs { Verbs }
 import ./access { Analyst, Viewer }
 import ./funnel { Funnel }
 import ./meaning { are_delays, is_progress, is_total }
-import ./progress { Progress }
+import ./progress { Progress, progress_in }
 import ./query
 import ./state { database, State }
 import ./tally { StepDelays, StepTotal }
@@ -56,9 +56,9 @@ pub fn measure(
     is_progress(state, result.0, period.opens(), period.closes(), horizon, result.1)
   }
 
-  definition = error.found(state.funnels.get(id))
+  funnel = error.found(state.funnels.get(id))
   period.require_a_day()
-  (definition, progress.in_funnel(state, definition, period.opens(), period.closes(), horizon))
+  (funnel, progress_in(state, funnel, period.opens(), period.closes(), horizon))
 }
 
 pub data Totals is Json { name: Text, steps: List<StepTotal> }
@@ -71,15 +71,15 @@ fn show_totals(_: Viewer, request: Request, id: Str, asked: http.Later<Period>) 
 
 pub fn totals_for(state: State, id: Str, period: Period) -> Totals {
   claim succeeds == can_answer(state, id, period)
-  claim if succeeds and state.funnels.row(id) is some(definition) {
-    result.name == definition.name and result.steps.size == definition.steps.size
+  claim if succeeds and state.funnels.row(id) is some(funnel) {
+    result.name == funnel.name and result.steps.size == funnel.steps.size
   }
 
   // Each step counts the people whose furthest valid attempt, among all stored events, reached it.
-  claim if succeeds and state.numbers_each_event() and state.funnels.row(id) is some(definition) {
-    any reached: Progress {
-      is_progress(state, definition, period.opens(), period.closes(), latest, reached)
-        and every step, total in result.steps { is_total(definition, reached, step, total) }
+  claim if succeeds and state.numbers_each_event() and state.funnels.row(id) is some(funnel) {
+    any progress: Progress {
+      is_progress(state, funnel, period.opens(), period.closes(), latest, progress)
+        and every step, total in result.steps { is_total(funnel, progress, step, total) }
     }
   }
 
@@ -90,8 +90,8 @@ pub fn totals_for(state: State, id: Str, period: Period) -> Totals {
     }
   }
 
-  (funnel, found) = measure(state, id, period)
-  Totals { name: funnel.name, steps: tally.totals(funnel, found) }
+  (funnel, progress) = measure(state, id, period)
+  Totals { name: funnel.name, steps: tally.totals(funnel, progress) }
 }
 
 pub data StepReport { total: format.Flat<StepTotal>, delays: format.Flat<StepDelays> }
@@ -104,36 +104,37 @@ fn show_report(_: Analyst, request: Request, id: Str, asked: http.Later<Period>)
 
 fn report_for(state: State, id: Str, period: Period) -> Report {
   claim succeeds == can_answer(state, id, period)
-  claim if succeeds and state.funnels.row(id) is some(definition) {
-    result.name == definition.name and result.steps.size == definition.steps.size
+  claim if succeeds and state.funnels.row(id) is some(funnel) {
+    result.name == funnel.name and result.steps.size == funnel.steps.size
   }
 
   // It has the same totals, and the median delays of those same attempts.
-  claim if succeeds and state.numbers_each_event() and state.funnels.row(id) is some(definition) {
-    any reached: Progress {
-      is_progress(state, definition, period.opens(), period.closes(), latest, reached)
+  claim if succeeds and state.numbers_each_event() and state.funnels.row(id) is some(funnel) {
+    any progress: Progress {
+      is_progress(state, funnel, period.opens(), period.closes(), latest, progress)
         and every step, line in result.steps {
-          is_total(definition, reached, step, line.total.value)
-            and are_delays(reached, step, line.delays.value)
+          is_total(funnel, progress, step, line.total.value)
+            and are_delays(progress, step, line.delays.value)
         }
     }
   }
 
-  (funnel, found) = measure(state, id, period)
-  Report { name: funnel.name, steps: step_reports(funnel, found) }
+  (funnel, progress) = measure(state, id, period)
+  Report { name: funnel.name, steps: step_reports(funnel, progress) }
 }
 
-fn step_reports(funnel: Funnel, found: Progress) -> List<StepReport> {
+fn step_reports(funnel: Funnel, progress: Progress) -> List<StepReport> {
   claim result.size == funnel.steps.size
   claim every step, line in result {
-    is_total(funnel, found, step, line.total.value) and are_delays(found, step, line.delays.value)
+    is_total(funnel, progress, step, line.total.value)
+      and are_delays(progress, step, line.delays.value)
   }
 
   var steps = List<StepReport>()
-  for step, total in tally.totals(funnel, found) {
+  for step, total in tally.totals(funnel, progress) {
     steps.push(StepReport {
       total: format.Flat(total),
-      delays: format.Flat(tally.delays(step, found)),
+      delays: format.Flat(tally.delays(step, progress)),
     })
   }
 

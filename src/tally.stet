@@ -6,35 +6,35 @@ import ./progress { Progress }
 // `dropped` is how many reached the step before this one, and not this one.
 pub data StepTotal { event: Text, people: Int, dropped: Int }
 
-pub fn totals(definition: Funnel, reached: Progress) -> List<StepTotal> {
-  claim result.size == definition.steps.size
-  claim every step, total in result { is_total(definition, reached, step, total) }
+pub fn totals(funnel: Funnel, progress: Progress) -> List<StepTotal> {
+  claim result.size == funnel.steps.size
+  claim every step, total in result { is_total(funnel, progress, step, total) }
 
   // Nobody counts twice, and no step has more people than the one before it.
-  claim every total in result { 0 <= total.people <= reached.size }
+  claim every total in result { 0 <= total.people <= progress.size }
   claim every step in 1..result.size {
     result[step].people <= result[step - 1].people
       and result[step].dropped == result[step - 1].people - result[step].people
   }
 
-  List.filled_by(definition.steps.size, step => StepTotal {
-    event: definition.steps[step].event,
-    people: reached.count((_, standing) => standing.attempt.size > step),
+  List.filled_by(funnel.steps.size, step => StepTotal {
+    event: funnel.steps[step].event,
+    people: progress.count((_, standing) => standing.attempt.size > step),
     dropped: if step == 0 {
       0
     } else {
-      reached.count((_, standing) => standing.attempt.size == step)
+      progress.count((_, standing) => standing.attempt.size == step)
     },
   })
 }
 
 // How many of those who dropped out just before this step have an attempt that still has time left.
-pub fn pending(definition: Funnel, step: Size, reached: Progress, now: Moment) -> Int {
-  claim is_pending(definition, reached, step, now, result)
+pub fn pending(funnel: Funnel, step: Size, progress: Progress, now: Moment) -> Int {
+  claim is_pending(funnel, progress, step, now, result)
 
-  time_limit = Duration.from_seconds(definition.time_limit_seconds)
+  time_limit = Duration.from_seconds(funnel.time_limit_seconds)
   if step == 0 { return 0 }
-  reached.count((_, standing) => {
+  progress.count((_, standing) => {
     standing.attempt.size == step and standing.last_start is some(time) and now - time <= time_limit
   })
 }
@@ -43,21 +43,21 @@ pub fn pending(definition: Funnel, step: Size, reached: Progress, now: Moment) -
 // nobody reached.
 pub data StepDelays { median_ms_since_previous: Int? = none, median_ms_since_start: Int? = none }
 
-pub fn delays(step: Size, reached: Progress) -> StepDelays {
-  claim are_delays(reached, step, result)
+pub fn delays(step: Size, progress: Progress) -> StepDelays {
+  claim are_delays(progress, step, result)
 
   if step == 0 { return StepDelays {} }
   StepDelays {
-    median_ms_since_previous: median(delays_between(step - 1, step, reached))?.ms(),
-    median_ms_since_start: median(delays_between(0, step, reached))?.ms(),
+    median_ms_since_previous: median(delays_between(step - 1, step, progress))?.ms(),
+    median_ms_since_start: median(delays_between(0, step, progress))?.ms(),
   }
 }
 
-fn delays_between(earlier: Size, later: Size, reached: Progress) -> List<Duration> {
+fn delays_between(earlier: Size, later: Size, progress: Progress) -> List<Duration> {
   require earlier <= later
-  claim result == spans(reached, earlier, later)
+  claim result == spans(progress, earlier, later)
 
-  reached.filter_map((_, standing) => {
+  progress.filter_map((_, standing) => {
     (try standing.attempt.get(later)).time - standing.attempt[earlier].time
   })
 }

@@ -29,15 +29,15 @@ spec fn dropped_at(steps: [Step], at: Int) -> Int {
 spec fn are_steps_of(
   steps: [Step],
   funnel: Funnel,
-  people: Progress,
+  progress: Progress,
   now: Moment,
   role: Role,
 ) -> Bool {
   steps.size == funnel.steps.size and every at, step in steps {
-    is_total(funnel, people, at, step.total())
-      and is_pending(funnel, people, at, now, step.pending)
+    is_total(funnel, progress, at, step.total())
+      and is_pending(funnel, progress, at, now, step.pending)
       and if role is :analyst {
-        are_delays(people, at, step.delays())
+        are_delays(progress, at, step.delays())
       } else {
         step.delays() == StepDelays {}
       }
@@ -56,15 +56,15 @@ spec fn Step.delays(self) -> StepDelays { @report.value.delays.value }
 proof fn parts_add_up(
   reply: Breakdown,
   funnel: Funnel,
-  reached: Progress,
+  progress: Progress,
   parts: [Progress],
   now: Moment,
   role: Role,
 ) {
-  require are_steps_of(reply.steps, funnel, reached, now, role),
+  require are_steps_of(reply.steps, funnel, progress, now, role),
     reply.shows(funnel, parts, now, role)
   require every step: Int {
-    parts.sum(part => reaching(part, step)) == reaching(reached, step)
+    parts.sum(part => reaching(part, step)) == reaching(progress, step)
   }
 
   claim every at in 0..reply.steps.size { reply.adds_up_at(at) } by {
@@ -72,10 +72,10 @@ proof fn parts_add_up(
     spec before = max(at - 1, 0)
     spec rest = parts[reply.groups.size]
     prove parts[..reply.groups.size].sum(part => reaching(part, before)) + reaching(rest, before)
-      == reaching(reached, before)
+      == reaching(progress, before)
     prove parts[..reply.groups.size].sum(part => reaching(part, at)) + reaching(rest, at)
-      == reaching(reached, at)
-    prove dropped_at(reply.steps, at) == reaching(reached, before) - reaching(reached, at)
+      == reaching(progress, at)
+    prove dropped_at(reply.steps, at) == reaching(progress, before) - reaching(progress, at)
     prove dropped_at(reply.other?.steps else [], at) == reaching(rest, before) - reaching(rest, at)
   }
 }
@@ -114,18 +114,11 @@ pub fn adds_up_to_totals(
     return proof_only(false)
   }
 
-  proof if state.funnels.row(id) is some(definition) {
-    counts_are_settled(
-      state,
-      definition,
-      period.opens(),
-      period.closes(),
-      reports.latest,
-      now + 24h,
-    )
-    prove every reached: Progress {
-      if is_progress(state, definition, period.opens(), period.closes(), reports.latest, reached) {
-        every at, step in seen.steps { step.total().people == reaching(reached, at) }
+  proof if state.funnels.row(id) is some(funnel) {
+    counts_are_settled(state, funnel, period.opens(), period.closes(), reports.latest, now + 24h)
+    prove every progress: Progress {
+      if is_progress(state, funnel, period.opens(), period.closes(), reports.latest, progress) {
+        every at, step in seen.steps { step.total().people == reaching(progress, at) }
       }
     }
   }

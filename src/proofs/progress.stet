@@ -90,21 +90,21 @@ proof fn only_reach_matters(hits: [Hit], history: [Hit], terms: Terms, standing:
 // The furthest attempts among the events that were read are the furthest among all that are stored.
 proof fn furthest_among_stored(
   state: State,
-  definition: Funnel,
+  funnel: Funnel,
   terms: Terms,
   gathered: Histories,
-  reached: Progress,
+  progress: Progress,
 ) {
-  require has_all_needed(gathered, state, definition, terms)
-  require every person, _ in reached { gathered.has(person) }
-  require every person, hits in gathered { is_standing(hits, terms, reached.get(person)) }
+  require has_all_needed(gathered, state, funnel, terms)
+  require every person, _ in progress { gathered.has(person) }
+  require every person, hits in gathered { is_standing(hits, terms, progress.get(person)) }
   claim every person: Person {
-    is_standing(history_of(state, definition, person), terms, reached.get(person))
+    is_standing(history_of(state, funnel, person), terms, progress.get(person))
   } by {
-    spec history = history_of(state, definition, person)
-    history_is_own(state, definition, person)
+    spec history = history_of(state, funnel, person)
+    history_is_own(state, funnel, person)
     if gathered.get(person) is some(own) {
-      only_reach_matters(own, history, terms, reached.get(person))
+      only_reach_matters(own, history, terms, progress.get(person))
     } else {
       // Someone who was left out has no event in the period, and so started no attempt in it.
       prove every hit in history { not gathering.is_in_period(hit.time, terms) }
