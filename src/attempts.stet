@@ -7,15 +7,18 @@ pub type StepCount = Int where 1 <= it <= max_steps
 // One event, reduced to what it means for a funnel. `fits` says which steps it could satisfy.
 pub data Hit { time: Moment, arrival: Int, fits: [Bool; max_steps], disqualifies: Bool }
 
-// An attempt has to start at `opens` or later, and before `closes`. It may finish after that. One
-// that starts after `horizon` counts, but isn't taken for the person's latest.
-pub data Terms {
-  step_count: StepCount,
-  time_limit: Duration,
-  opens: Moment,
-  closes: Moment,
-  horizon: Moment,
-} where time_limit >= 0s
+// An attempt has to start at `opens` or later, and before `closes`. It may finish after that. If
+// there's a `horizon`, one that starts after it counts, but isn't taken for the person's latest.
+pub data Window { opens: Moment, closes: Moment, horizon: Moment? = none }
+
+pub spec fn Window.covers(self, time: Moment) -> Bool { @opens <= time < @closes }
+
+pub spec fn Window.is_by_horizon(self, time: Moment) -> Bool {
+  if @horizon is some(horizon) { time <= horizon }
+}
+
+pub data Terms { step_count: StepCount, time_limit: Duration, window: Window }
+  where time_limit >= 0s
 
 // An attempt is the position in the timeline of the event for each step that it reached.
 pub spec fn is_valid(timeline: [Hit], terms: Terms, picks: [Size]) -> Bool {
@@ -23,14 +26,14 @@ pub spec fn is_valid(timeline: [Hit], terms: Terms, picks: [Size]) -> Bool {
 }
 
 pub spec fn is_within_horizon(timeline: [Hit], terms: Terms, picks: [Size]) -> Bool {
-  is_valid(timeline, terms, picks) and timeline[picks[0]].time <= terms.horizon
+  is_valid(timeline, terms, picks) and terms.window.is_by_horizon(timeline[picks[0]].time)
 }
 
 // The positions go up strictly, so no event satisfies two steps.
 spec fn follows_steps(timeline: [Hit], terms: Terms, picks: [Size]) -> Bool {
   1 <= picks.size <= terms.step_count
     and every at in picks { at < timeline.size }
-    and terms.opens <= timeline[picks[0]].time < terms.closes
+    and terms.window.covers(timeline[picks[0]].time)
     and every step, at in picks {
       timeline[at].fits[step]
         and timeline[at].time - timeline[picks[0]].time <= terms.time_limit
@@ -93,6 +96,7 @@ pub fn search(timeline: [Hit], terms: Terms) -> Found {
     }
   }
 
+  window = terms.window
   lookahead = Lookahead.of(timeline, terms.step_count)
   var best = List<Size>(), latest = List<Size>()
   for start, hit in timeline {
@@ -114,10 +118,11 @@ pub fn search(timeline: [Hit], terms: Terms) -> Found {
       }
     }
 
-    if not hit.fits[0] or not (terms.opens <= hit.time < terms.closes) { continue }
+    if not hit.fits[0] or not (window.opens <= hit.time < window.closes) { continue }
     attempt = attempt_from(timeline, terms, lookahead, start)
     if attempt.size > best.size { best = attempt }
-    if not attempt.is_empty() and hit.time <= terms.horizon { latest = attempt }
+    is_too_far_ahead = window.horizon is some(horizon) and hit.time > horizon
+    if not attempt.is_empty() and not is_too_far_ahead { latest = attempt }
   }
 
   Found { furthest: best, latest }
@@ -128,7 +133,7 @@ pub fn search(timeline: [Hit], terms: Terms) -> Found {
 fn attempt_from(timeline: [Hit], terms: Terms, lookahead: Lookahead, start: Size) -> List<Size> {
   proved require is_in_order(timeline) and lookahead.describes(timeline, terms.step_count)
   proved require start < timeline.size and timeline[start].fits[0]
-  proved require terms.opens <= timeline[start].time < terms.closes
+  proved require terms.window.covers(timeline[start].time)
   claim result.is_empty() or (is_valid(timeline, terms, result) and result[0] == start)
   claim every other: List<Size> {
     if is_valid(timeline, terms, other) and other[0] == start { other.size <= result.size }

@@ -6,9 +6,11 @@ fn at_second(second: Int) -> Moment { Moment.from_seconds(second) }
 const abc = Terms {
   step_count: 3,
   time_limit: 10s,
-  opens: at_second(0),
-  closes: at_second(1_000),
-  horizon: at_second(1_000),
+  window: Window { opens: at_second(0), closes: at_second(1_000) },
+}
+
+fn abc_with_horizon(second: Int) -> Terms {
+  Terms { ..abc, window: Window { ..abc.window, horizon: at_second(second) } }
 }
 
 // Reads events such as "a0 bc5 x9". The letters are the steps that an event fits, or x if it
@@ -84,7 +86,7 @@ test "an event that disqualifies satisfies no step" {
 }
 
 test "an attempt has to start in the period, and may end after it" {
-  terms = Terms { ..abc, opens: at_second(5), closes: at_second(8) }
+  terms = Terms { ..abc, window: Window { opens: at_second(5), closes: at_second(8) } }
   expect reached("a4 a8 b9 c10", terms) == []
   expect reached("a4 a5 b9 c10", terms) == [5, 9, 10]
 }
@@ -97,10 +99,8 @@ test "the latest attempt is a valid one, however short" {
 
 test "an attempt that starts after the horizon may be the furthest, but not the latest" {
   timeline = read_hits("a0 a50 a70 b71")
-  expect search(timeline, Terms { ..abc, horizon: at_second(50) })
-    == Found { furthest: [2, 3], latest: [1] }
-  expect search(timeline, Terms { ..abc, horizon: at_second(-1) })
-    == Found { furthest: [2, 3], latest: [] }
+  expect search(timeline, abc_with_horizon(50)) == Found { furthest: [2, 3], latest: [1] }
+  expect search(timeline, abc_with_horizon(-1)) == Found { furthest: [2, 3], latest: [] }
 }
 
 // The model tries every way to choose events, and shares no code with the search.
@@ -108,7 +108,7 @@ fn model_allows(timeline: [Hit], terms: Terms, picks: [Size]) -> Bool {
   if picks.size > terms.step_count { return false }
   started = timeline[picks[0]].time
   deadline = started + terms.time_limit
-  if started < terms.opens or started >= terms.closes { return false }
+  if started < terms.window.opens or started >= terms.window.closes { return false }
   for step, at in picks {
     if not timeline[at].fits[step] or timeline[at].time > deadline { return false }
   }
@@ -127,7 +127,8 @@ fn model_search(timeline: [Hit], terms: Terms) -> (List<Size>, Size?) {
     }
 
     if not model_allows(timeline, terms, picks) { continue }
-    if timeline[picks[0]].time <= terms.horizon { starts.push(picks[0]) }
+    started = timeline[picks[0]].time
+    if started <= (terms.window.horizon else started) { starts.push(picks[0]) }
     is_better = picks.size > best.size or (picks.size == best.size and picks < best)
     if is_better { best = picks }
   }
@@ -144,9 +145,11 @@ test "the search agrees with trying every choice of events" (seed: u64) {
     terms = Terms {
       step_count: 1 + rng.below(3),
       time_limit: 1s * rng.below(9),
-      opens: at_second(rng.below(3)),
-      closes: at_second(6 + rng.below(7)),
-      horizon: at_second(rng.below(20)),
+      window: Window {
+        opens: at_second(rng.below(3)),
+        closes: at_second(6 + rng.below(7)),
+        horizon: if rng.below(5) == 0 { none } else { at_second(rng.below(20)) },
+      },
     }
 
     found = search(timeline, terms)

@@ -9,7 +9,7 @@ import time { Date }
 import server/http { Request, Response }
 import server/verbs { Verbs }
 import ./access { Role, Viewer }
-import ./attempts { max_steps }
+import ./attempts { Window, max_steps }
 import ./calendar { Interval }
 import ./event { Name, Person }
 import ./funnel { Funnel }
@@ -95,7 +95,7 @@ fn breakdown_for(
   // steps.
   claim if succeeds and state.numbers_each_event() and state.funnels.row(id) is some(funnel) {
     result.name == funnel.name and any progress: Progress {
-      is_progress(state, funnel, period.opens(), period.closes(), now + 24h, progress)
+      is_progress(state, funnel, Window { ..period.window(), horizon: now + 24h }, progress)
         and are_steps_of(result.steps, funnel, progress, now, role)
         and any parts: List<Progress> {
           is_split_of(parts, progress) and result.shows(funnel, parts, now, role)

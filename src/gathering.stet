@@ -2,7 +2,7 @@
 part proofs/gathering
 
 import server/store
-import ./attempts { Hit, Terms }
+import ./attempts { Hit, Terms, Window }
 import ./event { Person }
 import ./funnel { Funnel }
 import ./meaning { history_of, owner }
@@ -21,33 +21,33 @@ pub fn read_hits(state: State, funnel: Funnel, terms: Terms) -> Histories {
 
   // Nothing is held for someone whose events all come after the period.
   claim every person, _ in result {
-    any hit in history_of(state, funnel, person) { hit.time < terms.closes }
+    any hit in history_of(state, funnel, person) { hit.time < terms.window.closes }
   }
 
-  var people = read_period(state, funnel, terms)
+  var people = read_period(state, funnel, terms.window)
   spec in_period = people.histories
   read_afterwards(edit people, state, funnel, terms)
-  proof everyone_came_in_period(in_period, state, funnel, terms)
+  proof everyone_came_in_period(in_period, state, funnel, terms.window)
   people.into_histories()
 }
 
 // Finds everyone who has an event in the period, with their events in it.
-fn read_period(state: State, funnel: Funnel, terms: Terms) -> People {
+fn read_period(state: State, funnel: Funnel, window: Window) -> People {
   claim result.follows_links(state)
-  claim has_events_where(result.histories, state, funnel, key => is_in_period(key.1, terms))
+  claim has_events_where(result.histories, state, funnel, key => window.covers(key.1))
 
   var people = People()
   names = funnel.event_names().keys()
   for at, name in names {
     invariant people.follows_links(state)
     invariant has_events_where(people.histories, state, funnel, key => {
-      is_in_period(key.1, terms) and names[..at].has(key.0)
+      window.covers(key.1) and names[..at].has(key.0)
     })
 
-    for row in rows_in_period(state, name, terms) {
+    for row in rows_in_period(state, name, window) {
       invariant people.follows_links(state)
       invariant has_events_where(people.histories, state, funnel, key => {
-        is_in_period(key.1, terms) and names[..at + 1].has(key.0) and not _rest.rows_left().has(key)
+        window.covers(key.1) and names[..at + 1].has(key.0) and not _rest.rows_left().has(key)
       })
 
       (_, time, arrival) = row.key()
@@ -65,7 +65,7 @@ fn read_period(state: State, funnel: Funnel, terms: Terms) -> People {
 fn read_afterwards(edit people: People, state: State, funnel: Funnel, terms: Terms) {
   proved require people.follows_links(state)
   proved require has_events_where(people.histories, state, funnel, key => {
-    is_in_period(key.1, terms)
+    terms.window.covers(key.1)
   })
 
   claim people.follows_links(state)
@@ -100,21 +100,21 @@ fn read_afterwards(edit people: People, state: State, funnel: Funnel, terms: Ter
 
 type Rows = store.Iter<EventKey, Event, store.OnDisk>
 
-fn rows_in_period(state: State, name: Str, terms: Terms) -> Rows {
-  claim walks_rows_where(result, state, key => key.0 == name and is_in_period(key.1, terms))
+fn rows_in_period(state: State, name: Str, window: Window) -> Rows {
+  claim walks_rows_where(result, state, key => key.0 == name and window.covers(key.1))
 
-  proof bounds(name, terms.opens)
-  proof bounds(name, terms.closes)
-  state.events.all().under(name).from((name, terms.opens)).before(some((name, terms.closes)))
+  proof bounds(name, window.opens)
+  proof bounds(name, window.closes)
+  state.events.all().under(name).from((name, window.opens)).before(some((name, window.closes)))
 }
 
 fn rows_afterwards(state: State, name: Str, terms: Terms) -> Rows {
   claim walks_rows_where(result, state, key => key.0 == name and is_afterwards(key.1, terms))
 
-  ends = terms.closes + terms.time_limit
-  proof bounds(name, terms.closes)
-  proof bounds(name, ends)
-  state.events.all().under(name).from((name, terms.closes)).through((name, ends))
+  (first, last) = (terms.window.closes, terms.window.closes + terms.time_limit)
+  proof bounds(name, first)
+  proof bounds(name, last)
+  state.events.all().under(name).from((name, first)).through((name, last))
 }
 
 pub spec fn is_claimed(state: State, person: Person) -> Bool {

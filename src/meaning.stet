@@ -1,6 +1,6 @@
 // What a funnel's results mean, in the words that the claims use. None of this runs, and it says
 // nothing of how the results are found.
-import ./attempts { Hit, Terms }
+import ./attempts { Hit, Terms, Window }
 import ./event { Person }
 import ./funnel { Funnel }
 import ./progress { Progress, Standing }
@@ -8,16 +8,9 @@ import ./state { State }
 import ./tally { StepDelays, StepTotal }
 
 // `progress` has everyone who made a valid attempt, with where they stand, and nobody else.
-pub spec fn is_progress(
-  state: State,
-  funnel: Funnel,
-  opens: Moment,
-  closes: Moment,
-  horizon: Moment,
-  progress: Progress,
-) -> Bool {
+pub spec fn is_progress(state: State, funnel: Funnel, window: Window, progress: Progress) -> Bool {
   time_limit = Duration.from_seconds(funnel.time_limit_seconds)
-  terms = Terms { step_count: funnel.steps.size, time_limit, opens, closes, horizon }
+  terms = Terms { step_count: funnel.steps.size, time_limit, window }
   every person: Person {
     is_standing(history_of(state, funnel, person), terms, progress.get(person))
   }
@@ -47,7 +40,7 @@ pub spec fn owner(state: State, person: Person) -> Person {
 // events, in any order. Each step's event is strictly later than the last, so none is used twice.
 pub spec fn is_attempt(history: [Hit], terms: Terms, attempt: [Hit]) -> Bool {
   1 <= attempt.size <= terms.step_count
-    and terms.opens <= attempt[0].time < terms.closes
+    and terms.window.covers(attempt[0].time)
     and every step, hit in attempt {
       history.has(hit)
         and hit.fits[step]
@@ -77,12 +70,12 @@ pub spec fn is_standing(history: [Hit], terms: Terms, standing: Standing?) -> Bo
 // just if there's no such attempt.
 pub spec fn is_last_start(history: [Hit], terms: Terms, last_start: Moment?) -> Bool {
   every other: List<Hit> {
-    if is_attempt(history, terms, other) and other[0].time <= terms.horizon {
+    if is_attempt(history, terms, other) and terms.window.is_by_horizon(other[0].time) {
       last_start is some(time) and other[0].time <= time
     }
   }
     and if last_start is some(time) {
-      time <= terms.horizon and any latest: List<Hit> {
+      terms.window.is_by_horizon(time) and any latest: List<Hit> {
         is_attempt(history, terms, latest) and latest[0].time == time
       }
     }
@@ -134,7 +127,7 @@ spec fn has_time_left(last_start: Moment?, time_limit: Duration, now: Moment) ->
 
 // The last start has time left just if some valid attempt has, and starts at most 24 hours ahead.
 pub proof fn last_start_decides(history: [Hit], terms: Terms, last_start: Moment?, now: Moment) {
-  require is_last_start(history, terms, last_start), terms.horizon == now + 24h
+  require is_last_start(history, terms, last_start), terms.window.horizon == now + 24h
   claim has_time_left(last_start, terms.time_limit, now) == any attempt: List<Hit> {
     is_attempt(history, terms, attempt)
       and now - attempt[0].time <= terms.time_limit

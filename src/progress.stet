@@ -1,7 +1,7 @@
 // Works out how far each person got in a funnel, from the events that were gathered for them.
 part proofs/progress
 
-import ./attempts { Hit, Terms }
+import ./attempts { Hit, Terms, Window }
 import ./event { Person }
 import ./funnel { Funnel }
 import ./gathering { has_all_needed, has_no_repeat, history_is_own, is_claimed, is_in_reach }
@@ -17,22 +17,15 @@ pub data Standing { attempt: List<Hit>, last_start: Moment? }
 // It has nobody who reached no step.
 pub type Progress = Map<Person, Standing>
 
-// Counts the attempts that started at `opens` or later, and before `closes`.
-pub fn progress_in(
-  state: State,
-  funnel: Funnel,
-  opens: Moment,
-  closes: Moment,
-  horizon: Moment,
-) -> Progress {
+pub fn progress_in(state: State, funnel: Funnel, window: Window) -> Progress {
   // `State.rules` proves that the condition holds of every state that the server saves.
-  claim if state.numbers_each_event() { is_progress(state, funnel, opens, closes, horizon, result) }
+  claim if state.numbers_each_event() { is_progress(state, funnel, window, result) }
 
   // A claimed visitor is never counted beside their account.
   claim every person, _ in result { not is_claimed(state, person) }
 
   time_limit = Duration.from_seconds(funnel.time_limit_seconds)
-  terms = Terms { step_count: funnel.steps.size, time_limit, opens, closes, horizon }
+  terms = Terms { step_count: funnel.steps.size, time_limit, window }
   gathered = gathering.read_hits(state, funnel, terms)
   spec histories = gathered
   progress = of_each(gathered, terms)

@@ -60,13 +60,8 @@ test "progress agrees with a plain model, whatever the links and the order of ar
   }
 
   funnel = json.decode<Funnel>(definition)
-  progress = progress_in(
-    state,
-    funnel,
-    Moment.from_seconds(opens),
-    Moment.from_seconds(closes),
-    Moment.epoch(),
-  )
+  window = Window { opens: Moment.from_seconds(opens), closes: Moment.from_seconds(closes) }
+  progress = progress_in(state, funnel, window)
   expect Map.of_pairs(progress.map((person, standing) => (person, Int(standing.attempt.size))))
     == expected
 }
@@ -82,7 +77,7 @@ test "in any funnel, each person's times are those of the model's furthest attem
     case = model.random_case(edit rng)
     funnel = json.decode<Funnel>(case.funnel_json())
     (opens, closes) = (model.midnight - 1s * rng.below(8), model.midnight + 1s * rng.below(8))
-    progress = progress_in(stored(case), funnel, opens, closes, model.midnight)
+    progress = progress_in(stored(case), funnel, Window { opens, closes, horizon: model.midnight })
     times =
       progress.map((person, standing) => (label(person), standing.attempt.map(hit => hit.time)))
     expect Map.of_pairs(times) == case.progress(opens, closes)
@@ -102,13 +97,12 @@ test "people who only come after a period never change it, however they're linke
       crowded.acts.push(model.Act { ..act, person, time: closes + 1s * rng.below(4) })
     }
 
-    progress = progress_in(
-      stored(crowded),
-      json.decode<Funnel>(case.funnel_json()),
+    progress = progress_in(stored(crowded), json.decode<Funnel>(case.funnel_json()), Window {
       opens,
       closes,
-      model.midnight,
-    )
+      horizon: model.midnight,
+    })
+
     times =
       progress.map((person, standing) => (label(person), standing.attempt.map(hit => hit.time)))
     expect Map.of_pairs(times) == case.progress(opens, closes)

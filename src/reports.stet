@@ -6,6 +6,7 @@ import time { Date }
 import server/http { Request }
 import server/verbs { Verbs }
 import ./access { Analyst, Viewer }
+import ./attempts { Window }
 import ./funnel { Funnel }
 import ./meaning { are_delays, is_progress, is_total }
 import ./progress { Progress, progress_in }
@@ -29,10 +30,13 @@ pub data Period is http.Query { from: Date? = none, through: Date? = none }
 
 // These are far beyond the years 0 to 9999, which an event's time is written in.
 const earliest = Moment.from_seconds(-500_000_000_000)
-pub const latest = Moment.from_seconds(500_000_000_000)
+const latest = Moment.from_seconds(500_000_000_000)
 
-pub fn Period.opens(self) -> Moment { @from?.start_of_day() else earliest }
-pub fn Period.closes(self) -> Moment { @through.map(day => day.start_of_day() + 24h) else latest }
+fn Period.opens(self) -> Moment { @from?.start_of_day() else earliest }
+fn Period.closes(self) -> Moment { @through.map(day => day.start_of_day() + 24h) else latest }
+
+// It has no horizon, since that only matters to a breakdown's `pending`.
+pub fn Period.window(self) -> Window { Window { opens: @opens(), closes: @closes() } }
 
 pub fn Period.require_a_day(self) {
   if @opens() >= @closes() { fail error.bad_request("`from` is after `through`") }
@@ -43,22 +47,22 @@ pub spec fn can_answer(state: State, id: Str, period: Period) -> Bool {
   state.funnels.row(id) is not none and period.opens() < period.closes()
 }
 
-// Fails with 404 if there's no such funnel. `horizon` only matters to `pending`.
+// Fails with 404 if there's no such funnel.
 pub fn measure(
   state: State,
   id: Str,
   period: Period,
-  horizon: Moment = latest,
+  horizon: Moment? = none,
 ) -> (Funnel, Progress) {
   claim succeeds == can_answer(state, id, period)
   claim if succeeds { identical(state.funnels.row(id), some(result.0)) }
   claim if succeeds and state.numbers_each_event() {
-    is_progress(state, result.0, period.opens(), period.closes(), horizon, result.1)
+    is_progress(state, result.0, Window { ..period.window(), horizon }, result.1)
   }
 
   funnel = error.found(state.funnels.get(id))
   period.require_a_day()
-  (funnel, progress_in(state, funnel, period.opens(), period.closes(), horizon))
+  (funnel, progress_in(state, funnel, Window { ..period.window(), horizon }))
 }
 
 pub data Totals is Json { name: Text, steps: List<StepTotal> }
@@ -78,7 +82,7 @@ pub fn totals_for(state: State, id: Str, period: Period) -> Totals {
   // Each step counts the people whose furthest valid attempt, among all stored events, reached it.
   claim if succeeds and state.numbers_each_event() and state.funnels.row(id) is some(funnel) {
     any progress: Progress {
-      is_progress(state, funnel, period.opens(), period.closes(), latest, progress)
+      is_progress(state, funnel, period.window(), progress)
         and every step, total in result.steps { is_total(funnel, progress, step, total) }
     }
   }
@@ -111,11 +115,10 @@ fn report_for(state: State, id: Str, period: Period) -> Report {
   // It has the same totals, and the median delays of those same attempts.
   claim if succeeds and state.numbers_each_event() and state.funnels.row(id) is some(funnel) {
     any progress: Progress {
-      is_progress(state, funnel, period.opens(), period.closes(), latest, progress)
-        and every step, line in result.steps {
-          is_total(funnel, progress, step, line.total.value)
-            and are_delays(progress, step, line.delays.value)
-        }
+      is_progress(state, funnel, period.window(), progress) and every step, line in result.steps {
+        is_total(funnel, progress, step, line.total.value)
+          and are_delays(progress, step, line.delays.value)
+      }
     }
   }
 

@@ -115,9 +115,10 @@ pub fn adds_up_to_totals(
   }
 
   proof if state.funnels.row(id) is some(funnel) {
-    counts_are_settled(state, funnel, period.opens(), period.closes(), reports.latest, now + 24h)
+    spec window = period.window()
+    counts_are_settled(state, funnel, window, Window { ..window, horizon: now + 24h })
     prove every progress: Progress {
-      if is_progress(state, funnel, period.opens(), period.closes(), reports.latest, progress) {
+      if is_progress(state, funnel, window, progress) {
         every at, step in seen.steps { step.total().people == reaching(progress, at) }
       }
     }
@@ -135,19 +136,12 @@ pub fn adds_up_to_totals(
 }
 
 // The stored events leave no choice of how many people reached each step, whatever the horizon.
-proof fn counts_are_settled(
-  state: State,
-  funnel: Funnel,
-  opens: Moment,
-  closes: Moment,
-  one_horizon: Moment,
-  other_horizon: Moment,
-) {
+proof fn counts_are_settled(state: State, funnel: Funnel, window: Window, alike: Window) {
+  require window.opens == alike.opens, window.closes == alike.closes
   claim every one: Progress {
     every other: Progress {
       every step: Int {
-        if is_progress(state, funnel, opens, closes, one_horizon, one)
-            and is_progress(state, funnel, opens, closes, other_horizon, other) {
+        if is_progress(state, funnel, window, one) and is_progress(state, funnel, alike, other) {
           reaching(one, step) == reaching(other, step)
         }
       }

@@ -31,15 +31,13 @@ pub proof fn history_is_own(state: State, funnel: Funnel, person: Person) {
   }
 }
 
-pub spec fn is_in_period(time: Moment, terms: Terms) -> Bool { terms.opens <= time < terms.closes }
-
 // It's after the period, but an attempt that started in the period could still be under way.
 spec fn is_afterwards(time: Moment, terms: Terms) -> Bool {
-  terms.closes <= time and time - terms.closes <= terms.time_limit
+  terms.window.closes <= time and time - terms.window.closes <= terms.time_limit
 }
 
 pub spec fn is_in_reach(time: Moment, terms: Terms) -> Bool {
-  is_in_period(time, terms) or is_afterwards(time, terms)
+  terms.window.covers(time) or is_afterwards(time, terms)
 }
 
 // It has everyone who has an event in the period, with just their events that are in reach.
@@ -53,7 +51,7 @@ pub spec fn has_all_needed(
     every hit: Hit {
       has_hit(histories, person, hit)
         == (is_own(state, funnel, person, hit)
-          and (is_in_period(hit.time, terms)
+          and (terms.window.covers(hit.time)
             or (is_afterwards(hit.time, terms) and histories.has(person))))
     }
   }
@@ -124,10 +122,15 @@ spec fn walks_rows_where(rows: Rows, state: State, is_wanted: pure fn(EventKey) 
     }
 }
 
-proof fn everyone_came_in_period(histories: Histories, state: State, funnel: Funnel, terms: Terms) {
-  require has_events_where(histories, state, funnel, key => is_in_period(key.1, terms))
+proof fn everyone_came_in_period(
+  histories: Histories,
+  state: State,
+  funnel: Funnel,
+  window: Window,
+) {
+  require has_events_where(histories, state, funnel, key => window.covers(key.1))
   claim every person, hits in histories {
-    any hit in history_of(state, funnel, person) { hit.time < terms.closes }
+    any hit in history_of(state, funnel, person) { hit.time < window.closes }
   } by {
     prove has_hit(histories, person, hits[0])
     history_is_own(state, funnel, person)

@@ -43,7 +43,7 @@ proof fn positions_give_last_start(hits: [Hit], timeline: [Hit], terms: Terms, p
 
   if not picks.is_empty() { positions_are_attempt(hits, timeline, terms, picks) }
   prove every other: List<Hit> {
-    if is_attempt(hits, terms, other) and other[0].time <= terms.horizon {
+    if is_attempt(hits, terms, other) and terms.window.is_by_horizon(other[0].time) {
       picks.size > 0 and other[0].time <= timeline[picks[0]].time
     }
   } by {
@@ -107,7 +107,7 @@ proof fn furthest_among_stored(
       only_reach_matters(own, history, terms, progress.get(person))
     } else {
       // Someone who was left out has no event in the period, and so started no attempt in it.
-      prove every hit in history { not gathering.is_in_period(hit.time, terms) }
+      prove every hit in history { not terms.window.covers(hit.time) }
     }
   }
 }
