@@ -1,4 +1,4 @@
-// Finds one person's furthest valid attempt at a funnel, and their latest.
+// Finds one person's furthest valid attempt at a funnel, and when they last started one.
 
 pub const max_steps = 20
 
@@ -8,7 +8,7 @@ pub type StepCount = Int where 1 <= it <= max_steps
 pub data Hit { time: Moment, arrival: Int, fits: [Bool; max_steps], disqualifies: Bool }
 
 // An attempt has to start at `opens` or later, and before `closes`. It may finish after that. If
-// there's a `horizon`, one that starts after it counts, but isn't taken for the person's latest.
+// there's a `horizon`, one that starts after it counts, but is never the person's last start.
 pub data Window { opens: Moment, closes: Moment, horizon: Moment? = none }
 
 pub spec fn Window.covers(self, time: Moment) -> Bool { @opens <= time < @closes }
@@ -75,15 +75,22 @@ pub spec fn is_as_good(picks: [Size], other: [Size]) -> Bool {
     or (other.size == picks.size and every step, at in picks { at <= other[step] })
 }
 
-// `furthest` has the position of the event for each step that the best attempt reached. Of those
-// that went equally far, it's the one that started first. `latest` is the valid attempt that
-// started last, up to the horizon. Each is empty if there's no such attempt.
-pub data Found { furthest: List<Size>, latest: List<Size> }
+// `furthest` has the position of the event for each step that the best attempt reached, and is
+// empty if there's no valid attempt. Of those that went equally far, it's the one that started
+// first. `last_start` is when the last valid attempt started, up to the horizon.
+pub data Found { furthest: List<Size>, last_start: Moment? }
+
+// It's the start of a valid attempt that's within the horizon.
+pub spec fn is_a_start(timeline: [Hit], terms: Terms, time: Moment) -> Bool {
+  any picks: List<Size> {
+    is_within_horizon(timeline, terms, picks) and timeline[picks[0]].time == time
+  }
+}
 
 pub fn search(timeline: [Hit], terms: Terms) -> Found {
   proved require is_in_order(timeline)
   claim result.furthest.is_empty() or is_valid(timeline, terms, result.furthest)
-  claim result.latest.is_empty() or is_within_horizon(timeline, terms, result.latest)
+  claim if result.last_start is some(time) { is_a_start(timeline, terms, time) }
 
   // No attempt, abandoned or not, hides one that went further.
   claim every other: List<Size> {
@@ -92,13 +99,13 @@ pub fn search(timeline: [Hit], terms: Terms) -> Found {
 
   claim every other: List<Size> {
     if is_within_horizon(timeline, terms, other) {
-      result.latest.size > 0 and other[0] <= result.latest[0]
+      result.last_start is some(time) and timeline[other[0]].time <= time
     }
   }
 
   window = terms.window
   lookahead = Lookahead.of(timeline, terms.step_count)
-  var best = List<Size>(), latest = List<Size>()
+  var best = List<Size>(), last_start: Moment? = none
   for start, hit in timeline {
     // `best` is the best of the attempts that start before this event.
     invariant best.is_empty() or (is_valid(timeline, terms, best) and best[0] < start)
@@ -110,22 +117,22 @@ pub fn search(timeline: [Hit], terms: Terms) -> Found {
       if is_valid(timeline, terms, other) and other.size == best.size { is_as_good(best, other) }
     }
 
-    // `latest` is the last of them that's within the horizon.
-    invariant latest.is_empty() or is_within_horizon(timeline, terms, latest)
+    // `last_start` is the start of the last of them that's within the horizon.
+    invariant if last_start is some(time) { is_a_start(timeline, terms, time) }
     invariant every other: List<Size> {
       if is_within_horizon(timeline, terms, other) and other[0] < start {
-        latest.size > 0 and other[0] <= latest[0]
+        last_start is some(time) and timeline[other[0]].time <= time
       }
     }
 
     if not hit.fits[0] or not (window.opens <= hit.time < window.closes) { continue }
     attempt = attempt_from(timeline, terms, lookahead, start)
-    if attempt.size > best.size { best = attempt }
     is_too_far_ahead = window.horizon is some(horizon) and hit.time > horizon
-    if not attempt.is_empty() and not is_too_far_ahead { latest = attempt }
+    if not attempt.is_empty() and not is_too_far_ahead { last_start = hit.time }
+    if attempt.size > best.size { best = attempt }
   }
 
-  Found { furthest: best, latest }
+  Found { furthest: best, last_start }
 }
 
 // Follows the attempt that starts at `start`, and returns an empty list if it's disqualified.

@@ -91,16 +91,18 @@ test "an attempt has to start in the period, and may end after it" {
   expect reached("a4 a5 b9 c10", terms) == [5, 9, 10]
 }
 
-test "the latest attempt is a valid one, however short" {
-  expect search(read_hits("a0 b1 a50"), abc) == Found { furthest: [0, 1], latest: [2] }
-  expect search(read_hits("a0 b1 a50 x51 a1000"), abc).latest == [0, 1]
-  expect search(read_hits("a0 x1"), abc).latest == []
+test "the last start is a valid attempt's, however short" {
+  expect search(read_hits("a0 b1 a50"), abc)
+    == Found { furthest: [0, 1], last_start: at_second(50) }
+  expect search(read_hits("a0 b1 a50 x51 a1000"), abc).last_start == at_second(0)
+  expect search(read_hits("a0 x1"), abc).last_start is none
 }
 
-test "an attempt that starts after the horizon may be the furthest, but not the latest" {
+test "an attempt that starts after the horizon may be the furthest, but isn't the last start" {
   timeline = read_hits("a0 a50 a70 b71")
-  expect search(timeline, abc_with_horizon(50)) == Found { furthest: [2, 3], latest: [1] }
-  expect search(timeline, abc_with_horizon(-1)) == Found { furthest: [2, 3], latest: [] }
+  expect search(timeline, abc_with_horizon(50))
+    == Found { furthest: [2, 3], last_start: at_second(50) }
+  expect search(timeline, abc_with_horizon(-1)) == Found { furthest: [2, 3], last_start: none }
 }
 
 // The model tries every way to choose events, and shares no code with the search.
@@ -117,9 +119,8 @@ fn model_allows(timeline: [Hit], terms: Terms, picks: [Size]) -> Bool {
   not timeline[picks[0]..last + 1].any(hit => hit.disqualifies and hit.time <= deadline)
 }
 
-// Returns the furthest attempt, and where the latest one starts.
-fn model_search(timeline: [Hit], terms: Terms) -> (List<Size>, Size?) {
-  var best = List<Size>(), starts = List<Size>()
+fn model_search(timeline: [Hit], terms: Terms) -> Found {
+  var best = List<Size>(), starts = List<Moment>()
   for subset in 1..(1 << timeline.size) {
     var picks = List<Size>()
     for at in 0..timeline.size {
@@ -128,12 +129,12 @@ fn model_search(timeline: [Hit], terms: Terms) -> (List<Size>, Size?) {
 
     if not model_allows(timeline, terms, picks) { continue }
     started = timeline[picks[0]].time
-    if started <= (terms.window.horizon else started) { starts.push(picks[0]) }
+    if started <= (terms.window.horizon else started) { starts.push(started) }
     is_better = picks.size > best.size or (picks.size == best.size and picks < best)
     if is_better { best = picks }
   }
 
-  (best, starts.max())
+  Found { furthest: best, last_start: starts.max() }
 }
 
 test "the search agrees with trying every choice of events" (seed: u64) {
@@ -152,8 +153,7 @@ test "the search agrees with trying every choice of events" (seed: u64) {
       },
     }
 
-    found = search(timeline, terms)
-    expect (found.furthest, found.latest.first()) == model_search(timeline, terms)
+    expect search(timeline, terms) == model_search(timeline, terms)
   }
 }
 

@@ -13,7 +13,7 @@ import ./state { State }
 pub data Grouping { ids: List<Int>, shown: Map<Int, json.Tree> }
 
 pub fn over_time(progress: Progress, interval: Interval) -> Grouping {
-  ids = progress.map((_, standing) => interval.first_day(standing.attempt[0].time))
+  ids = progress.map((_, standing) => interval.first_day(standing.furthest[0].time))
   days = Set.of(ids).keys().sorted()
   Grouping { ids, shown: Map.of(days, day => (day, json.Tree.text(calendar.day_text(day)))) }
 }
@@ -55,7 +55,7 @@ fn each_value(
   var people = Map<Int, Int>()  // by the arrival number of their event for this step
   var times = List<Moment>()
   for person in 0..progress.size {
-    if progress.value_at(person).attempt.get(property.step) is some(hit) {
+    if progress.value_at(person).furthest.get(property.step) is some(hit) {
       people[hit.arrival] = person
       times.push(hit.time)
     } else {
@@ -98,7 +98,7 @@ pub fn Grouping.split(self, take progress: Progress) -> List<Progress> {
 
     invariant every step: Int {
       parts.sum(part => reaching(part, step))
-        == all[..at].count(entry => entry.value.attempt.size > step)
+        == all[..at].count(entry => entry.value.furthest.size > step)
     }
 
     parts[@place_of(at)].put(person, standing)
@@ -111,5 +111,5 @@ fn Grouping.place_of(self, person: Int) -> Int { @shown.position(@ids[person]) e
 
 // How many of these people reached this step.
 pub spec fn reaching(progress: Progress, step: Int) -> Int {
-  progress.count((_, standing) => standing.attempt.size > step)
+  progress.count((_, standing) => standing.furthest.size > step)
 }

@@ -61,8 +61,8 @@ pub spec fn is_during(hit: Hit, terms: Terms, attempt: [Hit]) -> Bool {
 // A person has a standing just if they made a valid attempt.
 pub spec fn is_standing(history: [Hit], terms: Terms, standing: Standing?) -> Bool {
   stands = standing else return is_furthest(history, terms, [])
-  is_attempt(history, terms, stands.attempt)
-    and is_furthest(history, terms, stands.attempt)
+  is_attempt(history, terms, stands.furthest)
+    and is_furthest(history, terms, stands.furthest)
     and is_last_start(history, terms, stands.last_start)
 }
 
@@ -97,12 +97,12 @@ pub spec fn is_furthest(history: [Hit], terms: Terms, attempt: [Hit]) -> Bool {
 pub spec fn is_total(funnel: Funnel, progress: Progress, step: Size, total: StepTotal) -> Bool {
   step < funnel.steps.size
     and total.event == funnel.steps[step].event
-    and total.people == progress.count((_, standing) => standing.attempt.size > step)
+    and total.people == progress.count((_, standing) => standing.furthest.size > step)
     and total.dropped
       == if step == 0 {
         0
       } else {
-        progress.count((_, standing) => standing.attempt.size > step - 1) - total.people
+        progress.count((_, standing) => standing.furthest.size > step - 1) - total.people
       }
 }
 
@@ -117,7 +117,7 @@ pub spec fn is_pending(
   if step == 0 { return pending == 0 }
   time_limit = Duration.from_seconds(funnel.time_limit_seconds)
   pending == progress.count((_, standing) => {
-    standing.attempt.size == step and has_time_left(standing.last_start, time_limit, now)
+    standing.furthest.size == step and has_time_left(standing.last_start, time_limit, now)
   })
 }
 
@@ -158,7 +158,7 @@ pub spec fn are_delays(progress: Progress, step: Size, delays: StepDelays) -> Bo
 // How long each person who reached the later step took to get there from the earlier one.
 pub spec fn spans(progress: Progress, earlier: Int, later: Int) -> [Duration] {
   progress.entry_list().filter_map(entry => {
-    attempt = entry.value.attempt
+    attempt = entry.value.furthest
     if 0 <= earlier <= later < attempt.size {
       attempt[later].time - attempt[earlier].time
     } else {

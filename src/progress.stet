@@ -9,10 +9,10 @@ import ./meaning { history_of, is_attempt, is_furthest, is_last_start, is_progre
 import ./people { Histories }
 import ./state { State }
 
-// Where one person stands. `attempt` is their furthest valid one, as the event for each step that
-// it reached. `last_start` is when their latest valid attempt started, which may be another one.
+// Where one person stands. `furthest` is their furthest valid attempt, as the event for each step
+// that it reached. `last_start` is when their last valid attempt started, which may be another one.
 // That leaves out any that start after the horizon, and so is none if they all do.
-pub data Standing { attempt: List<Hit>, last_start: Moment? }
+pub data Standing { furthest: List<Hit>, last_start: Moment? }
 
 // It has nobody who reached no step.
 pub type Progress = Map<Person, Standing>
@@ -68,9 +68,9 @@ fn standing_of(take hits: List<Hit>, terms: Terms) -> Standing? {
   claim if has_no_repeat(old hits) { is_standing(old hits, terms, result) }
 
   // No delay is negative, or longer than the time limit.
-  claim if result is some(Standing { attempt, .. }) {
-    every later, hit in attempt {
-      every earlier in 0..later { 0s <= hit.time - attempt[earlier].time <= terms.time_limit }
+  claim if result is some(Standing { furthest, .. }) {
+    every later, hit in furthest {
+      every earlier in 0..later { 0s <= hit.time - furthest[earlier].time <= terms.time_limit }
     }
   }
 
@@ -78,13 +78,9 @@ fn standing_of(take hits: List<Hit>, terms: Terms) -> Standing? {
   found = attempts.search(timeline, terms)
   proof if has_no_repeat(old hits) {
     positions_give_furthest(old hits, timeline, terms, found.furthest)
+    positions_give_last_start(old hits, timeline, terms, found.last_start)
   }
 
   if found.furthest.is_empty() { return none }
-  last_start = found.latest.first().map(at => timeline[at].time)
-  proof if has_no_repeat(old hits) {
-    positions_give_last_start(old hits, timeline, terms, found.latest)
-  }
-
-  Standing { attempt: found.furthest.map(at => timeline[at]), last_start }
+  Standing { furthest: found.furthest.map(at => timeline[at]), last_start: found.last_start }
 }

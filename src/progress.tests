@@ -62,7 +62,7 @@ test "progress agrees with a plain model, whatever the links and the order of ar
   funnel = json.decode<Funnel>(definition)
   window = Window { opens: Moment.from_seconds(opens), closes: Moment.from_seconds(closes) }
   progress = progress_in(state, funnel, window)
-  expect Map.of_pairs(progress.map((person, standing) => (person, Int(standing.attempt.size))))
+  expect Map.of_pairs(progress.map((person, standing) => (person, Int(standing.furthest.size))))
     == expected
 }
 
@@ -79,7 +79,7 @@ test "in any funnel, each person's times are those of the model's furthest attem
     (opens, closes) = (model.midnight - 1s * rng.below(8), model.midnight + 1s * rng.below(8))
     progress = progress_in(stored(case), funnel, Window { opens, closes, horizon: model.midnight })
     times =
-      progress.map((person, standing) => (label(person), standing.attempt.map(hit => hit.time)))
+      progress.map((person, standing) => (label(person), standing.furthest.map(hit => hit.time)))
     expect Map.of_pairs(times) == case.progress(opens, closes)
   }
 }
@@ -104,7 +104,7 @@ test "people who only come after a period never change it, however they're linke
     })
 
     times =
-      progress.map((person, standing) => (label(person), standing.attempt.map(hit => hit.time)))
+      progress.map((person, standing) => (label(person), standing.furthest.map(hit => hit.time)))
     expect Map.of_pairs(times) == case.progress(opens, closes)
   }
 }

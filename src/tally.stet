@@ -19,11 +19,11 @@ pub fn totals(funnel: Funnel, progress: Progress) -> List<StepTotal> {
 
   List.filled_by(funnel.steps.size, step => StepTotal {
     event: funnel.steps[step].event,
-    people: progress.count((_, standing) => standing.attempt.size > step),
+    people: progress.count((_, standing) => standing.furthest.size > step),
     dropped: if step == 0 {
       0
     } else {
-      progress.count((_, standing) => standing.attempt.size == step)
+      progress.count((_, standing) => standing.furthest.size == step)
     },
   })
 }
@@ -35,7 +35,9 @@ pub fn pending(funnel: Funnel, step: Size, progress: Progress, now: Moment) -> I
   time_limit = Duration.from_seconds(funnel.time_limit_seconds)
   if step == 0 { return 0 }
   progress.count((_, standing) => {
-    standing.attempt.size == step and standing.last_start is some(time) and now - time <= time_limit
+    standing.furthest.size == step
+      and standing.last_start is some(time)
+      and now - time <= time_limit
   })
 }
 
@@ -58,7 +60,7 @@ fn delays_between(earlier: Size, later: Size, progress: Progress) -> List<Durati
   claim result == spans(progress, earlier, later)
 
   progress.filter_map((_, standing) => {
-    (try standing.attempt.get(later)).time - standing.attempt[earlier].time
+    (try standing.furthest.get(later)).time - standing.furthest[earlier].time
   })
 }
 

@@ -153,14 +153,14 @@ proof fn counts_are_settled(state: State, funnel: Funnel, window: Window, alike:
 
 proof fn reach_alike(one: Progress, other: Progress, step: Int) {
   require every person: Person {
-    one.get(person)?.attempt.size == other.get(person)?.attempt.size
+    one.get(person)?.furthest.size == other.get(person)?.furthest.size
   }
 
   claim reaching(one, step) == reaching(other, step)
 
   prove is_permutation(one.keys(), other.keys())
   prove reaching(one, step)
-    == one.keys().count(person => (one.get(person)?.attempt.size else 0) > step)
+    == one.keys().count(person => (one.get(person)?.furthest.size else 0) > step)
   prove reaching(other, step)
-    == other.keys().count(person => (one.get(person)?.attempt.size else 0) > step)
+    == other.keys().count(person => (one.get(person)?.furthest.size else 0) > step)
 }

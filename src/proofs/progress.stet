@@ -29,22 +29,34 @@ proof fn positions_give_furthest(hits: [Hit], timeline: [Hit], terms: Terms, pic
 }
 
 // The last start among the positions is the last among the unsorted events.
-proof fn positions_give_last_start(hits: [Hit], timeline: [Hit], terms: Terms, picks: [Size]) {
+proof fn positions_give_last_start(
+  hits: [Hit],
+  timeline: [Hit],
+  terms: Terms,
+  last_start: Moment?,
+) {
   require has_no_repeat(hits), is_permutation(timeline, hits), attempts.is_in_order(timeline)
   require fits_in_memory(timeline)
-  require picks.is_empty() or attempts.is_within_horizon(timeline, terms, picks)
+  require if last_start is some(time) { attempts.is_a_start(timeline, terms, time) }
   require every other: List<Size> {
     if attempts.is_within_horizon(timeline, terms, other) {
-      picks.size > 0 and other[0] <= picks[0]
+      last_start is some(time) and timeline[other[0]].time <= time
     }
   }
 
-  claim is_last_start(hits, terms, picks.first().map(at => timeline[at].time))
+  claim is_last_start(hits, terms, last_start)
 
-  if not picks.is_empty() { positions_are_attempt(hits, timeline, terms, picks) }
+  prove every picks: List<Size> {
+    if attempts.is_valid(timeline, terms, picks) {
+      is_attempt(hits, terms, picks.map(at => timeline[at]))
+    }
+  } by {
+    positions_are_attempt(hits, timeline, terms, picks)
+  }
+
   prove every other: List<Hit> {
     if is_attempt(hits, terms, other) and terms.window.is_by_horizon(other[0].time) {
-      picks.size > 0 and other[0].time <= timeline[picks[0]].time
+      last_start is some(time) and other[0].time <= time
     }
   } by {
     attempt_has_positions(hits, timeline, terms, other)
