@@ -14,12 +14,12 @@ import ./calendar { Interval }
 import ./event { Name, Person }
 import ./funnel { Funnel }
 import ./grouping { Limit, Property, reaching }
-import ./meaning { are_delays, is_pending, is_progress, is_split_of, is_total }
+import ./meaning { are_delays, has_no_delay, is_pending, is_progress, is_split_of, is_total }
 import ./progress { Progress }
 import ./query
-import ./reports { Period, StepReport }
+import ./reports { Period }
 import ./state { database, State }
-import ./tally { StepDelays }
+import ./tally { StepReport }
 
 pub fn add_routes(edit router: http.Router<Text>) {
   router.with(reports.limits, group => group.read("GET /funnels/:id/breakdown", show))
@@ -59,7 +59,7 @@ fn Asked.basis(self) -> Basis {
 }
 
 type Step { report: format.Flat<StepReport>, pending: Int }
-  claim 0 <= @pending <= @report.value.total.value.dropped
+  claim 0 <= @pending <= @report.value.dropped
 
 Step is Json
 
@@ -110,9 +110,9 @@ fn breakdown_for(
 
   // Nobody but an analyst is shown a delay.
   claim if succeeds and role is not :analyst {
-    has_no_delay(result.steps)
-      and has_no_delay(result.other?.steps else [])
-      and every group in result.groups { has_no_delay(group.steps) }
+    have_no_delays(result.steps)
+      and have_no_delays(result.other?.steps else [])
+      and every group in result.groups { have_no_delays(group.steps) }
   }
 
   if not basis.suits(error.found(state.funnels.get(id))) {
@@ -154,14 +154,8 @@ fn breakdown_for(
 fn steps_of(funnel: Funnel, progress: Progress, now: Moment, role: Role) -> List<Step> {
   claim are_steps_of(result, funnel, progress, now, role)
 
-  totals = tally.totals(funnel, progress)
-  List.filled_by(totals.size, step => Step {
-    report: format.Flat(StepReport {
-      total: format.Flat(totals[step]),
-      delays: format.Flat(
-        if role is :analyst { tally.delays(step, progress) } else { StepDelays {} }
-      ),
-    }),
-    pending: tally.pending(funnel, step, progress, now),
+  List.filled_by(funnel.steps.size, step => Step {
+    report: format.Flat(tally.report_at(funnel, progress, step, has_delays: role is :analyst)),
+    pending: tally.pending_at(funnel, progress, step, now),
   })
 }

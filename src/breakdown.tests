@@ -384,7 +384,11 @@ test "in any funnel and period, and at any time, a breakdown is the model's" (se
 fn remove_delays(edit steps: List<Step>) {
   steps = steps.map(step => Step {
     ..step,
-    report: format.Flat(StepReport { ..step.report.value, delays: format.Flat(StepDelays {}) }),
+    report: format.Flat(StepReport {
+      ..step.report.value,
+      median_ms_since_previous: none,
+      median_ms_since_start: none,
+    }),
   })
 }
 
@@ -410,7 +414,7 @@ test "any viewer's breakdown is the analyst's without delays, and adds up to the
       for edit group in full.groups { remove_delays(edit group.steps) }
       expect json.encode(seen) == json.encode(full)
       for at, total in totals.steps {
-        parts = seen.groups.map(group => group.steps[at].report.value.total.value)
+        parts = seen.groups.map(group => group.steps[at].report.value)
         expect parts.sum(part => part.people) == total.people
         expect parts.sum(part => part.dropped) == total.dropped
       }

@@ -5,7 +5,7 @@ import ./event { Person }
 import ./funnel { Funnel }
 import ./progress { Progress, Standing }
 import ./state { State }
-import ./tally { StepDelays, StepTotal }
+import ./tally { StepReport, StepTotal }
 
 // `progress` has everyone who made a valid attempt, with where they stand, and nobody else.
 pub spec fn is_progress(state: State, funnel: Funnel, window: Window, progress: Progress) -> Bool {
@@ -149,10 +149,14 @@ pub spec fn is_split_of(parts: [Progress], progress: Progress) -> Bool {
 }
 
 // The first step has no delays. A later one has the medians of just those who reached it.
-pub spec fn are_delays(progress: Progress, step: Size, delays: StepDelays) -> Bool {
-  if step == 0 { return delays == StepDelays {} }
-  is_median_ms(spans(progress, step - 1, step), delays.median_ms_since_previous)
-    and is_median_ms(spans(progress, 0, step), delays.median_ms_since_start)
+pub spec fn are_delays(progress: Progress, step: Size, report: StepReport) -> Bool {
+  if step == 0 { return has_no_delay(report) }
+  is_median_ms(spans(progress, step - 1, step), report.median_ms_since_previous)
+    and is_median_ms(spans(progress, 0, step), report.median_ms_since_start)
+}
+
+pub spec fn has_no_delay(report: StepReport) -> Bool {
+  report.median_ms_since_previous is none and report.median_ms_since_start is none
 }
 
 // How long each person who reached the later step took to get there from the earlier one.

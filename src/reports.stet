@@ -1,6 +1,5 @@
 // The routes that show a funnel's results. Each is worked out afresh from one state of the store.
 import error
-import format
 import json { Json }
 import time { Date }
 import server/http { Request }
@@ -12,7 +11,7 @@ import ./meaning { are_delays, is_progress, is_total }
 import ./progress { Progress, progress_in }
 import ./query
 import ./state { database, State }
-import ./tally { StepDelays, StepTotal }
+import ./tally { StepReport, StepTotal }
 
 // A result holds every matching event of its period in memory, and may read millions of them.
 pub const limits = http.Options { memory: 2 << 30, time_limit: 2m }
@@ -98,7 +97,6 @@ pub fn totals_for(state: State, id: Str, period: Period) -> Totals {
   Totals { name: funnel.name, steps: tally.totals(funnel, progress) }
 }
 
-pub data StepReport { total: format.Flat<StepTotal>, delays: format.Flat<StepDelays> }
 data Report is Json { name: Text, steps: List<StepReport> }
 
 fn show_report(_: Analyst, request: Request, id: Str, asked: http.Later<Period>) -> Report {
@@ -115,31 +113,16 @@ fn report_for(state: State, id: Str, period: Period) -> Report {
   // It has the same totals, and the median delays of those same attempts.
   claim if succeeds and state.numbers_each_event() and state.funnels.row(id) is some(funnel) {
     any progress: Progress {
-      is_progress(state, funnel, period.window(), progress) and every step, line in result.steps {
-        is_total(funnel, progress, step, line.total.value)
-          and are_delays(progress, step, line.delays.value)
+      is_progress(state, funnel, period.window(), progress) and every step, report in result.steps {
+        is_total(funnel, progress, step, report.total()) and are_delays(progress, step, report)
       }
     }
   }
 
   (funnel, progress) = measure(state, id, period)
-  Report { name: funnel.name, steps: step_reports(funnel, progress) }
-}
+  steps = List.filled_by(funnel.steps.size, step => {
+    tally.report_at(funnel, progress, step, has_delays: true)
+  })
 
-fn step_reports(funnel: Funnel, progress: Progress) -> List<StepReport> {
-  claim result.size == funnel.steps.size
-  claim every step, line in result {
-    is_total(funnel, progress, step, line.total.value)
-      and are_delays(progress, step, line.delays.value)
-  }
-
-  var steps = List<StepReport>()
-  for step, total in tally.totals(funnel, progress) {
-    steps.push(StepReport {
-      total: format.Flat(total),
-      delays: format.Flat(tally.delays(step, progress)),
-    })
-  }
-
-  steps
+  Report { name: funnel.name, steps }
 }

@@ -1,6 +1,6 @@
 // Adds up people's progress, step by step.
 import ./funnel { Funnel }
-import ./meaning { are_delays, is_median_ms, is_pending, is_total, spans }
+import ./meaning { are_delays, has_no_delay, is_median_ms, is_pending, is_total, spans }
 import ./progress { Progress }
 
 // `dropped` is how many reached the step before this one, and not this one.
@@ -17,7 +17,13 @@ pub fn totals(funnel: Funnel, progress: Progress) -> List<StepTotal> {
       and result[step].dropped == result[step - 1].people - result[step].people
   }
 
-  List.filled_by(funnel.steps.size, step => StepTotal {
+  List.filled_by(funnel.steps.size, step => total_at(funnel, progress, step))
+}
+
+fn total_at(funnel: Funnel, progress: Progress, step: Size) -> StepTotal {
+  require step < funnel.steps.size
+
+  StepTotal {
     event: funnel.steps[step].event,
     people: progress.count((_, standing) => standing.furthest.size > step),
     dropped: if step == 0 {
@@ -25,11 +31,11 @@ pub fn totals(funnel: Funnel, progress: Progress) -> List<StepTotal> {
     } else {
       progress.count((_, standing) => standing.furthest.size == step)
     },
-  })
+  }
 }
 
 // How many of those who dropped out just before this step have an attempt that still has time left.
-pub fn pending(funnel: Funnel, step: Size, progress: Progress, now: Moment) -> Int {
+pub fn pending_at(funnel: Funnel, progress: Progress, step: Size, now: Moment) -> Int {
   claim is_pending(funnel, progress, step, now, result)
 
   time_limit = Duration.from_seconds(funnel.time_limit_seconds)
@@ -41,18 +47,33 @@ pub fn pending(funnel: Funnel, step: Size, progress: Progress, now: Moment) -> I
   })
 }
 
-// The median delays of those who reached a step. They're none for the first step, and for one that
-// nobody reached.
-pub data StepDelays { median_ms_since_previous: Int? = none, median_ms_since_start: Int? = none }
+// A step's total, with the median delays of those who reached it. They're none for the first step,
+// and for one that nobody reached.
+pub data StepReport {
+  event: Text,
+  people: Int,
+  dropped: Int,
+  median_ms_since_previous: Int? = none,
+  median_ms_since_start: Int? = none,
+}
 
-pub fn delays(step: Size, progress: Progress) -> StepDelays {
-  claim are_delays(progress, step, result)
+pub spec fn StepReport.total(self) -> StepTotal {
+  StepTotal { event: @event, people: @people, dropped: @dropped }
+}
 
-  if step == 0 { return StepDelays {} }
-  StepDelays {
-    median_ms_since_previous: median(delays_between(step - 1, step, progress))?.ms(),
-    median_ms_since_start: median(delays_between(0, step, progress))?.ms(),
+pub fn report_at(funnel: Funnel, progress: Progress, step: Size, has_delays: Bool) -> StepReport {
+  require step < funnel.steps.size
+  claim is_total(funnel, progress, step, result.total())
+  claim if has_delays { are_delays(progress, step, result) } else { has_no_delay(result) }
+
+  StepTotal { event, people, dropped } = total_at(funnel, progress, step)
+  var report = StepReport { event, people, dropped }
+  if has_delays and step > 0 {
+    report.median_ms_since_previous = median(delays_between(step - 1, step, progress))?.ms()
+    report.median_ms_since_start = median(delays_between(0, step, progress))?.ms()
   }
+
+  report
 }
 
 fn delays_between(earlier: Size, later: Size, progress: Progress) -> List<Duration> {

@@ -37,21 +37,18 @@ spec fn are_steps_of(
     is_total(funnel, progress, at, step.total())
       and is_pending(funnel, progress, at, now, step.pending)
       and if role is :analyst {
-        are_delays(progress, at, step.delays())
+        are_delays(progress, at, step.report.value)
       } else {
-        step.delays() == StepDelays {}
+        has_no_delay(step.report.value)
       }
   }
 }
 
-spec fn has_no_delay(steps: [Step]) -> Bool {
-  every step in steps {
-    step.delays().median_ms_since_previous is none and step.delays().median_ms_since_start is none
-  }
+spec fn have_no_delays(steps: [Step]) -> Bool {
+  every step in steps { has_no_delay(step.report.value) }
 }
 
-spec fn Step.total(self) -> tally.StepTotal { @report.value.total.value }
-spec fn Step.delays(self) -> StepDelays { @report.value.delays.value }
+spec fn Step.total(self) -> tally.StepTotal { @report.value.total() }
 
 proof fn parts_add_up(
   reply: Breakdown,
