@@ -13,9 +13,9 @@ import ./attempts { Window, max_steps }
 import ./calendar { Interval }
 import ./event { Name, Person }
 import ./funnel { Funnel }
-import ./grouping { Limit, Property, reaching }
+import ./grouping { Grouping, Limit, Property, reaching }
 import ./meaning { are_delays, has_no_delay, is_pending, is_progress, is_split_of, is_total }
-import ./progress { Progress }
+import ./progress { Progress, progress_in }
 import ./query
 import ./reports { Period }
 import ./state { database, State }
@@ -41,6 +41,13 @@ type Basis = property(Property) | time(Interval)
 
 fn Basis.suits(self, funnel: Funnel) -> Bool {
   if self is :property(property) { property.step < funnel.steps.size } else { true }
+}
+
+fn Basis.group(self, state: State, funnel: Funnel, progress: Progress) -> Grouping {
+  match self {
+    :property(property) => grouping.by_property(state, funnel, progress, property)
+    :time(interval) => grouping.over_time(progress, interval)
+  }
 }
 
 const default_limit = 20
@@ -115,24 +122,40 @@ fn breakdown_for(
       and every group in result.groups { have_no_delays(group.steps) }
   }
 
-  if not basis.suits(error.found(state.funnels.get(id))) {
+  funnel = error.found(state.funnels.get(id))
+  require_allowed(funnel, period, basis, role)
+  progress = progress_in(state, funnel, Window { ..period.window(), horizon: now + max_ahead })
+  chosen = basis.group(state, funnel, progress)
+  reply_of(funnel, progress, chosen, now, role)
+}
+
+// The order matters, since a viewer gets each of an analyst's refusals ahead of their own.
+fn require_allowed(funnel: Funnel, period: Period, basis: Basis, role: Role) {
+  if not basis.suits(funnel) {
     fail error.with_field(error.bad_request("isn't one of this funnel's steps"), "step")
   }
 
-  // A viewer gets each of an analyst's refusals ahead of their own.
   period.require_a_day()
   if role is not :analyst and basis is not :time(_) {
     fail error.forbidden("only an analyst may group by `property`")
   }
+}
 
-  (funnel, progress) = reports.measure(state, id, period, horizon: now + max_ahead)
-  chosen = match basis {
-    :property(property) => grouping.by_property(state, funnel, progress, property)
-    :time(interval) => grouping.over_time(progress, interval)
+fn reply_of(
+  funnel: Funnel,
+  take progress: Progress,
+  chosen: Grouping,
+  now: Moment,
+  role: Role,
+) -> Breakdown {
+  claim result.name == funnel.name and are_steps_of(result.steps, funnel, old progress, now, role)
+  claim any parts: List<Progress> {
+    is_split_of(parts, old progress) and result.shows(funnel, parts, now, role)
   }
 
+  claim every at in 0..result.steps.size { result.adds_up_at(at) }
+
   steps = steps_of(funnel, progress, now, role)
-  spec measured = (funnel, progress)
   parts = chosen.split(progress)
   groups = List.filled_by(chosen.shown.size, at => Group {
     value: chosen.shown.value_at(at),
@@ -147,7 +170,7 @@ fn breakdown_for(
   }
 
   reply = Breakdown { name: funnel.name, steps, groups, other }
-  proof parts_add_up(reply, measured.0, measured.1, parts, now, role)
+  proof parts_add_up(reply, funnel, old progress, parts, now, role)
   reply
 }
 

@@ -47,21 +47,16 @@ pub spec fn can_answer(state: State, id: Str, period: Period) -> Bool {
 }
 
 // Fails with 404 if there's no such funnel.
-pub fn measure(
-  state: State,
-  id: Str,
-  period: Period,
-  horizon: Moment? = none,
-) -> (Funnel, Progress) {
+fn measure(state: State, id: Str, period: Period) -> (Funnel, Progress) {
   claim succeeds == can_answer(state, id, period)
   claim if succeeds { identical(state.funnels.row(id), some(result.0)) }
   claim if succeeds and state.numbers_each_event() {
-    is_progress(state, result.0, Window { ..period.window(), horizon }, result.1)
+    is_progress(state, result.0, period.window(), result.1)
   }
 
   funnel = error.found(state.funnels.get(id))
   period.require_a_day()
-  (funnel, progress_in(state, funnel, Window { ..period.window(), horizon }))
+  (funnel, progress_in(state, funnel, period.window()))
 }
 
 pub data Totals is Json { name: Text, steps: List<StepTotal> }
