@@ -1,16 +1,11 @@
 import random
 import tasks
 import server/scenarios { Reply, anonymous, power_loss, start, wait }
-import ./clients {
-  add_funnel, analyst, client, event_json_at, post_events, post_link, token_settings,
-}
-import ./main
+import ./clients { add_funnel, analyst, client, event_json_at, post_events, post_link, with_server }
 import ./model { midnight }
 import ./stored { stored }
 
 with scenarios
-
-fn with_server(scene: fn()) { scenarios.run(main.main, settings: token_settings, scene) }
 
 const signup = `{"name":"Signup","steps":[{"event":"visit"},{"event":"form"},{"event":"done"}],"time_limit_seconds":3600,"disqualifiers":[{"event":"bot"}]}`
 

@@ -1,12 +1,15 @@
-// The callers and requests that the scenario tests share.
+// The server, callers and requests that the scenario tests share.
 import json
 import server/scenarios { Reply, TestClient, as_user }
+import ./main
 
-pub const token_settings: List<Text> = [
+const token_settings: List<Text> = [
   "APPLICATION_TOKENS=web:web-token-0123456789,phone:phone-token-0123456789,api:api-token-0123456789",
   "ANALYST_TOKENS=ana:ana-token-0123456789",
   "VIEWER_TOKENS=vic:vic-token-0123456789",
 ]
+
+pub fn with_server(scene: fn()) { scenarios.run(main.main, settings: token_settings, scene) }
 
 pub const applications: List<Text> = ["web", "phone", "api"]
 

@@ -1,10 +1,7 @@
 import server/scenarios { Reply, anonymous, power_loss, start }
-import ./clients { add_funnel, analyst, client, post_events, post_link, token_settings }
-import ./main
+import ./clients { add_funnel, analyst, client, post_events, post_link, with_server }
 
 with scenarios
-
-fn with_server(scene: fn()) { scenarios.run(main.main, settings: token_settings, scene) }
 
 const visits = `{"name":"Visits","steps":[{"event":"visit","filters":[{"op":"one_of","property":"n","values":[1.50,"a",true]}]}],"time_limit_seconds":60,"disqualifiers":[{"event":"bot"}]}`
 

@@ -3,11 +3,9 @@ import server/access_test { Customer }
 import server/request_search
 import server/scenarios { Reply, anonymous }
 import server/two_worlds
-import ./clients { add_funnel, analyst, client, event_json, post_events, post_link, token_settings }
+import ./clients { add_funnel, analyst, client, event_json, post_events, post_link, with_server }
 
 with scenarios
-
-fn with_server(scene: fn()) { scenarios.run(main, settings: token_settings, scene) }
 
 const one_step = `{"name":"Visits","steps":[{"event":"visit"}],"time_limit_seconds":60}`
 

@@ -4,14 +4,11 @@ import tasks
 import server/scenarios { power_loss, start }
 import ./clients {
   add_funnel, analyst, applications, client, event_json, event_json_at, post_events, post_link,
-  token_settings,
+  with_server,
 }
-import ./main
 import ./model { midnight }
 
 with scenarios
-
-fn with_server(scene: fn()) { scenarios.run(main.main, settings: token_settings, scene) }
 
 const signup = `{"name":"Signup","steps":[{"event":"visit"},{"event":"form","filters":[{"property":"ok","op":"equals","value":true}]},{"event":"done"}],"time_limit_seconds":600,"disqualifiers":[{"event":"bot"}]}`
 

@@ -1,11 +1,8 @@
 import tasks
 import server/scenarios { anonymous, power_loss, start, wait }
-import ./clients { client, event_json, event_json_at, post_events, post_link, token_settings }
-import ./main
+import ./clients { client, event_json, event_json_at, post_events, post_link, with_server }
 
 with scenarios
-
-fn with_server(scene: fn()) { scenarios.run(main.main, settings: token_settings, scene) }
 
 fn visit(id: Str) -> Text { event_json(id, "visit", "visitor v1", 0) }
 
