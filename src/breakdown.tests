@@ -1,7 +1,7 @@
 import random
 import tasks
 import server/scenarios { Reply, anonymous, power_loss, start, wait }
-import ./clients { add_funnel, analyst, client, event_json_at, post_events, post_link, with_server }
+import ./clients { act, add_funnel, analyst, client, post_link, with_server }
 import ./model { midnight }
 import ./stored { stored }
 
@@ -11,11 +11,6 @@ const signup = `{"name":"Signup","steps":[{"event":"visit"},{"event":"form"},{"e
 
 // The server starts just after 09:00 on this day.
 const a_minute_ago = "2027-03-01T08:59:00Z"
-
-fn post(person: Str, name: Str, when: Str, properties: Str = `{}`) {
-  id = "{person} {name} {when} {properties.percent_encode()}"
-  expect post_events([event_json_at(id, name, person, when, properties)]).int_at("added") == 1
-}
 
 // Posts a few days of signups, and returns their funnel's path.
 fn add_trial() -> Text {
@@ -39,7 +34,7 @@ fn add_trial() -> Text {
     ("visitor h", "visit", "02-01T09:00", `{"campaign":"spam"}`),
     ("visitor h", "bot", "02-01T09:01", `{}`),
   ] {
-    post(person, name, "2024-{when}:00Z", properties)
+    act(person, [(name, "2024-{when}:00Z")], properties)
   }
 
   add_funnel(signup)
@@ -86,8 +81,8 @@ test "each person is in the day, week or month when the attempt that counts star
 test "the earliest and the latest event that can be posted each have their own day" {
   with_server(() => {
     path = add_funnel(signup.replace("3600", "{Int.max_value()}"))
-    post("visitor last", "visit", "9999-12-31T23:59:59-23:59")
-    post("visitor first", "visit", "0000-01-01T00:00:00+23:59")
+    act("visitor last", [("visit", "9999-12-31T23:59:59-23:59")])
+    act("visitor first", [("visit", "0000-01-01T00:00:00+23:59")])
     expect outline(path, "every=day") == `2/0/0, "-0001-12-31" 1/0/0, "+10000-01-01" 1/0/0`
     expect ask(path, "every=day").int_at("steps.1.pending") == 1
   })
@@ -108,12 +103,12 @@ test "each person has the value of the event that counts, even after a link and 
     expect outline(path, "property=campaign&step=3&from=2024-02-01") == `4/1/0, null 4/1/0`
     expect outline(path, "property=campaign&through=2023-12-31") == `0/0/0`
 
-    post("visitor d", "visit", "2999-01-01T00:00:00Z", `{"campaign":"ads"}`)
+    act("visitor d", [("visit", "2999-01-01T00:00:00Z")], `{"campaign":"ads"}`)
     expect ask(path, "property=campaign").body == reply.body
     expect ask(path, "property=campaign&through=2024-12-31").body == reply.body
 
     // A new attempt may go on, though it isn't the one that this visitor counts by.
-    post("visitor d", "visit", a_minute_ago, `{"campaign":"ads"}`)
+    act("visitor d", [("visit", a_minute_ago)], `{"campaign":"ads"}`)
     after = ask(path, "property=campaign")
     expect after.int_at("steps.2.pending") == 1 and after.int_at("groups.0.steps.2.pending") == 1
     expect reply.body.count(`"pending":0`) == 18 and after.body.count(`"pending":0`) == 16
@@ -149,14 +144,14 @@ test "people are pending until their time runs out, or a disqualifier ends the a
     path = add_funnel(signup)
 
     // The server starts just after 09:00 on this day.
-    post("visitor early", "visit", "2027-03-01T08:10:00Z")
+    act("visitor early", [("visit", "2027-03-01T08:10:00Z")])
     for person in ["visitor twice", "visitor robot"] {
-      post(person, "visit", "2027-03-01T06:00:00Z")
-      post(person, "visit", "2027-03-01T08:50:00Z")
+      act(person, [("visit", "2027-03-01T06:00:00Z")])
+      act(person, [("visit", "2027-03-01T08:50:00Z")])
     }
 
     expect ask(path, "every=day").int_at("steps.1.pending") == 3
-    post("visitor robot", "bot", "2027-03-01T08:51:00Z")
+    act("visitor robot", [("bot", "2027-03-01T08:51:00Z")])
     for expected in [2, 1, 0] {
       expect ask(path, "every=day").int_at("steps.1.pending") == expected
       wait(30m)
@@ -168,10 +163,10 @@ test "an attempt that starts over a day ahead counts, but makes nobody pending" 
   with_server(() => {
     path =
       add_funnel(`{"name":"H","steps":[{"event":"try"},{"event":"buy"}],"time_limit_seconds":3600}`)
-    post("visitor w", "try", "2024-01-01T00:00:00Z")
-    post("visitor w", "try", "2099-01-01T00:00:00Z")
+    act("visitor w", [("try", "2024-01-01T00:00:00Z")])
+    act("visitor w", [("try", "2099-01-01T00:00:00Z")])
     for pending in ["0/0", "0/1"] {
-      if pending == "0/1" { post("visitor w", "try", a_minute_ago) }
+      if pending == "0/1" { act("visitor w", [("try", a_minute_ago)]) }
       for caller in ["vic", "ana"] {
         expect outline(path, "every=month", caller) == `1/0, "2024-01-01" 1/0`
         months = json.parse(ask(path, "every=month", caller).body)
@@ -180,8 +175,8 @@ test "an attempt that starts over a day ahead counts, but makes nobody pending" 
       }
     }
 
-    post("visitor x", "try", "2027-03-02T08:00:00Z")
-    post("visitor y", "try", "2027-03-02T10:00:00Z")
+    act("visitor x", [("try", "2027-03-02T08:00:00Z")])
+    act("visitor y", [("try", "2027-03-02T10:00:00Z")])
     months = json.parse(ask(path, "every=month").body)
     expect ["people", "dropped", "pending"].map(name => counts(months.root(), name))
       == ["3/0", "0/3", "0/2"]
@@ -205,7 +200,7 @@ test "a group's value keeps its type, and a number its exact value" {
       "true",
       "false",
     ] {
-      post("visitor {n}", "visit", "2024-01-01T00:00:00Z", "\{\"p\":{value}}")
+      act("visitor {n}", [("visit", "2024-01-01T00:00:00Z")], "\{\"p\":{value}}")
     }
 
     expect outline(add_funnel(signup), "property=p").replace(" 1/0/0", "")
@@ -216,7 +211,7 @@ test "a group's value keeps its type, and a number its exact value" {
 test "twenty groups are shown unless there's a limit" {
   with_server(() => {
     for n in 0..22 {
-      post("visitor {n}", "visit", "2024-01-01T00:00:00Z", "\{\"a b\":{n}}")
+      act("visitor {n}", [("visit", "2024-01-01T00:00:00Z")], "\{\"a b\":{n}}")
     }
 
     expect outline(add_funnel(signup), "property=a%20b")
@@ -261,7 +256,7 @@ test "a breakdown is refused for its caller, then its query, and then an unknown
 // The trial, once `d` has a visit in the far future, and `ann` has claimed `b`.
 fn add_later_trial() -> Text {
   path = add_trial()
-  post("visitor d", "visit", "2999-01-01T00:00:00Z", `{"campaign":"ads"}`)
+  act("visitor d", [("visit", "2999-01-01T00:00:00Z")], `{"campaign":"ads"}`)
   expect post_link("b", "ann").status() == 201
   path
 }
@@ -282,7 +277,7 @@ test "a viewer gets the counts of each day, week or month, with how many are pen
     }
 
     expect ask(path, "every=day", "vic").body.count(`"pending":0`) == 9
-    post("visitor d", "visit", a_minute_ago)
+    act("visitor d", [("visit", a_minute_ago)])
     days = json.parse(ask(path, "every=day", "vic").body)
     expect counts(days.root(), "dropped") == "0/3/2" and counts(days.root(), "pending") == "0/0/1"
     expect days.at("groups").items().map(day => counts(day, "pending")) == ["0/0/0", "0/0/1"]
@@ -295,8 +290,8 @@ test "a viewer gets the counts of each day, week or month, with how many are pen
 test "someone who finishes a later attempt moves to its month, for a viewer as for an analyst" {
   with_server(() => {
     path = add_later_trial()
-    post("visitor d", "form", "2999-01-01T00:01:00Z")
-    post("visitor d", "done", "2999-01-01T00:02:00Z")
+    act("visitor d", [("form", "2999-01-01T00:01:00Z")])
+    act("visitor d", [("done", "2999-01-01T00:02:00Z")])
     power_loss()
     start([])
     for caller in ["ana", "vic"] {
@@ -420,9 +415,9 @@ test "any viewer's breakdown is the analyst's without delays, and adds up to the
 test "a breakdown that races an event and a link counts each of those whole or not at all" {
   with_server(() => {
     path = add_funnel(signup)
-    post("visitor v1", "visit", "2024-01-01T09:00:00Z", `{"n":1}`)
+    act("visitor v1", [("visit", "2024-01-01T09:00:00Z")], `{"n":1}`)
     _ = simulate(only: [], () => tasks.map_index(4, caller => match caller {
-      0 => post("account ann", "visit", "2024-01-01T08:00:00Z", `{"n":2}`)
+      0 => act("account ann", [("visit", "2024-01-01T08:00:00Z")], `{"n":2}`)
       1 => { expect post_link("v1", "ann").status() == 201 }
       2 => {
         expect outline(path, "every=day", "vic") is `1/0/0, "2024-01-01" 1/0/0`

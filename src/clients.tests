@@ -24,19 +24,47 @@ pub fn add_funnel(definition: Str) -> Text {
   "/funnels/{analyst().post("/funnels", definition).text_at("id")}"
 }
 
-// An event that happened this many seconds into 2027. `person` is "visitor v1" or "account ann".
-pub fn event_json(id: Str, name: Str, person: Str, second: Int, properties: Str = `{}`) -> Text {
-  event_json_at(id, name, person, "{Moment.from_seconds(1_798_761_600 + second)}", properties)
+// A test gives a time as a number of seconds into 2027, or as an application would write it.
+pub trait When { written(self) -> Text }
+
+pub Int is When {
+  fn written(self) -> Text { "{Moment.from_seconds(1_798_761_600 + self)}" }
 }
 
-// The same, with its time as an application wrote it.
-pub fn event_json_at(id: Str, name: Str, person: Str, time: Str, properties: Str = `{}`) -> Text {
+pub Str is When {
+  fn written(self) -> Text { self }
+}
+
+pub Text is When {
+  fn written(self) -> Text { self }
+}
+
+// `person` is as in "visitor v1" or "account ann".
+pub fn event_json<T: When>(
+  id: Str,
+  name: Str,
+  person: Str,
+  when: T,
+  properties: Str = `{}`,
+) -> Text {
+  time = when.written()
   (kind, who) = person.cut(' ')
   "\{\"id\":\"{id}\",\"name\":\"{name}\",\"time\":\"{time}\",\"{kind}\":\"{who else ""}\",\"properties\":{properties}}"
 }
 
 pub fn post_events(events: [Text], sender: Str = "web") -> Reply {
   client(sender).post("/events", `{"events":[` + events.join(",") + "]}")
+}
+
+// Posts a person's new events in one batch, each given as its name and its time. They have a
+// property to filter on, unless they're given others.
+pub fn act<T: When>(person: Str, events: [(Str, T)], properties: Str = `{"ok":true}`) {
+  batch = events.map(((name, when)) => {
+    id = "{person} {name} {when.written()} {properties.percent_encode()}"
+    event_json(id, name, person, when, properties)
+  })
+
+  expect post_events(batch).int_at("added") == events.size
 }
 
 pub fn post_link(visitor: Str, account: Str) -> Reply {

@@ -3,8 +3,7 @@ import random
 import tasks
 import server/scenarios { power_loss, start }
 import ./clients {
-  add_funnel, analyst, applications, client, event_json, event_json_at, post_events, post_link,
-  with_server,
+  act, add_funnel, analyst, applications, client, event_json, post_events, post_link, with_server,
 }
 import ./model { midnight }
 
@@ -12,16 +11,8 @@ with scenarios
 
 const signup = `{"name":"Signup","steps":[{"event":"visit"},{"event":"form","filters":[{"property":"ok","op":"equals","value":true}]},{"event":"done"}],"time_limit_seconds":600,"disqualifiers":[{"event":"bot"}]}`
 
-// Posts each of a person's events, given as its name and its second.
-fn act(person: Str, events: [(Str, Int)]) {
-  batch = events.map(((name, second)) => {
-    event_json("{person} {name} {second}", name, person, second, `{"ok":true}`)
-  })
-
-  expect post_events(batch).status() == 200
-}
-
-fn counts(path: Str, query: Str = "") -> List<Int> {
+// The `people` at each step of the totals.
+fn totals_of(path: Str, query: Str = "") -> List<Int> {
   reply = analyst().get("{path}/totals{query}")
   List.filled_by(reply.int_at("steps.size"), step => reply.int_at("steps.{step}.people"))
 }
@@ -29,7 +20,7 @@ fn counts(path: Str, query: Str = "") -> List<Int> {
 test "the totals say where people gave up" {
   with_server(() => {
     path = add_funnel(signup)
-    expect counts(path) == [0, 0, 0]
+    expect totals_of(path) == [0, 0, 0]
     act("visitor twice", [
       ("visit", 0),
       ("form", 1),
@@ -54,12 +45,12 @@ test "a link joins a visitor's earlier and later events to the account" {
     act("visitor laptop", [("visit", 0)])
     act("visitor phone", [("visit", 1)])
     act("account ann", [("done", 9)])
-    expect counts(path) == [2, 0, 0]
+    expect totals_of(path) == [2, 0, 0]
     _ = post_link("laptop", "ann")
     _ = post_link("phone", "ann")
-    expect counts(path) == [1, 0, 0]
+    expect totals_of(path) == [1, 0, 0]
     act("visitor phone", [("form", 5)])
-    expect counts(path) == [1, 1, 1]
+    expect totals_of(path) == [1, 1, 1]
   })
 }
 
@@ -68,9 +59,9 @@ test "a visitor isn't the account that has the same id" {
     path = add_funnel(signup)
     act("visitor 7", [("visit", 0)])
     act("account 7", [("visit", 0), ("form", 1)])
-    expect counts(path) == [2, 1, 0]
+    expect totals_of(path) == [2, 1, 0]
     _ = post_link("7", "8")
-    expect counts(path) == [2, 1, 0]
+    expect totals_of(path) == [2, 1, 0]
   })
 }
 
@@ -79,11 +70,12 @@ test "an event that's sent twice satisfies one step" {
     path = add_funnel(
       `{"name":"Back","steps":[{"event":"visit"},{"event":"visit"}],"time_limit_seconds":9}`
     )
-    for _ in 0..2 { act("visitor v1", [("visit", 0)]) }
+    visit = event_json("1", "visit", "visitor v1", 0)
+    for _ in 0..2 { expect post_events([visit]).status() == 200 }
 
-    expect counts(path) == [1, 0]
+    expect totals_of(path) == [1, 0]
     act("visitor v1", [("visit", 1)])
-    expect counts(path) == [1, 1]
+    expect totals_of(path) == [1, 1]
   })
 }
 
@@ -91,7 +83,7 @@ const submit_twice =
   `{"name":"Twice","steps":[{"event":"submit"},{"event":"submit"}],"time_limit_seconds":3600}`
 
 fn submit(id: Str, visitor: Str, properties: Str = `{}`) -> Text {
-  event_json_at(id, "submit", "visitor {visitor}", "2027-01-04T09:00:00Z", properties)
+  event_json(id, "submit", "visitor {visitor}", "2027-01-04T09:00:00Z", properties)
 }
 
 test "an event that two applications send satisfies one step, and a different one another" {
@@ -101,18 +93,18 @@ test "an event that two applications send satisfies one step, and a different on
     first = `{"id":"e1","name":"submit","time":"2027-01-04T09:00:00Z","visitor":"v1"}`
     expect post_events([first], "web").body == added
     expect post_events([first], "phone").body == repeated
-    expect counts(path) == [1, 0]
+    expect totals_of(path) == [1, 0]
 
     power_loss()
     start([])
     respelt = submit("e1", "v1", `{"plan":null}`).replace("09:00:00Z", "10:00:00+01:00")
     expect post_events([respelt], "phone").body == repeated
-    expect counts(path) == [1, 0]
+    expect totals_of(path) == [1, 0]
 
     // Those repeats didn't use up the phone's "e1".
     later = first.replace("09:00", "09:05")
     expect post_events([later], "phone").body == added
-    expect counts(path) == [1, 1]
+    expect totals_of(path) == [1, 1]
     expect analyst().get("{path}/report").json_at("steps.1")
       == `{"event":"submit","people":1,"dropped":0,"median_ms_since_previous":300000,"median_ms_since_start":300000}`
 
@@ -124,13 +116,14 @@ test "an event that two applications send satisfies one step, and a different on
     refused = post_events([submit("e2", "v2"), submit("e1", "v1", `{"plan":"pro"}`)], "web")
     expect refused.status() == 409
     expect refused.text_at("error") == "id_reused" and refused.text_at("field") == "events[1]"
-    expect counts(path) == [1, 1]
+    expect totals_of(path) == [1, 1]
 
     expect post_events([submit("e2", "v2", `{"n":1}`)], "web").body == added
     expect post_events([submit("e2", "v2", `{"n":1.0}`)], "phone").body == repeated
-    expect counts(path) == [2, 1]
+    expect totals_of(path) == [2, 1]
     expect post_events([submit("e2", "v2", `{"n":"1"}`)], "phone").body == added
-    expect counts(path) == [2, 2] and counts(path, "?from=2027-01-04&through=2027-01-04") == [2, 2]
+    expect totals_of(path) == [2, 2]
+      and totals_of(path, "?from=2027-01-04&through=2027-01-04") == [2, 2]
   })
 }
 
@@ -138,9 +131,9 @@ test "events of one batch that have the same time count in the batch's order" {
   with_server(() => {
     path = add_funnel(signup)
     act("visitor forward", [("visit", 0), ("form", 0), ("done", 0)])
-    expect counts(path) == [1, 1, 1]
+    expect totals_of(path) == [1, 1, 1]
     act("visitor backward", [("done", 0), ("form", 0), ("visit", 0)])
-    expect counts(path) == [2, 1, 1]
+    expect totals_of(path) == [2, 1, 1]
   })
 }
 
@@ -151,10 +144,10 @@ test "totals that race a batch and a link count each of those whole or not at al
     _ = simulate(only: [], () => tasks.map_index(3, caller => match caller {
       0 => act("account ann", [("visit", 1), ("form", 2), ("done", 3)])
       1 => { expect post_link("v1", "ann").status() == 201 }
-      else => { expect counts(path) is [1, 0, 0] | [2, 1, 1] | [1, 1, 1] }
+      else => { expect totals_of(path) is [1, 0, 0] | [2, 1, 1] | [1, 1, 1] }
     }))
 
-    expect counts(path) == [1, 1, 1]
+    expect totals_of(path) == [1, 1, 1]
   })
 }
 
@@ -165,9 +158,9 @@ test "a period has the attempts that started on its days, whenever they ended" {
     act("visitor first", [("visit", 0)])
     act("visitor last", [("visit", 86_399), ("form", 86_400), ("done", 86_999)])
     act("visitor after", [("visit", 86_400)])
-    expect counts(path, "?from=2027-01-01&through=2027-01-01") == [2, 1, 1]
-    expect counts(path, "?from=2027-01-01") == [3, 1, 1]
-    expect counts(path, "?through=2026-12-31") == [1, 1, 0]
+    expect totals_of(path, "?from=2027-01-01&through=2027-01-01") == [2, 1, 1]
+    expect totals_of(path, "?from=2027-01-01") == [3, 1, 1]
+    expect totals_of(path, "?through=2026-12-31") == [1, 1, 0]
     for query in ["from=2027-01-02&through=2027-01-01", "from=2027-02-30"] {
       expect analyst().get("{path}/totals?{query}").status() == 400
     }
@@ -180,8 +173,8 @@ test "the longest time limit spans the earliest time and the latest" {
   with_server(() => {
     path = add_funnel(signup.replace("600", "{Int.max_value()}"))
     act("visitor v1", [("visit", -63_965_980_800), ("form", 251_603_539_199)])
-    expect counts(path) == [1, 1, 0]
-    expect counts(path, "?from=0000-01-01&through=9999-12-31") == [1, 1, 0]
+    expect totals_of(path) == [1, 1, 0]
+    expect totals_of(path, "?from=0000-01-01&through=9999-12-31") == [1, 1, 0]
   })
 }
 
@@ -209,28 +202,19 @@ test "the report has the median delays of each person's furthest attempt" {
   })
 }
 
-// Like `act`, with each time as an application wrote it.
-fn act_at(person: Str, events: [(Str, Str)]) {
-  batch = events.map(((name, time)) => {
-    event_json_at("{person} {name} {time}", name, person, time, `{"ok":true}`)
-  })
-
-  expect post_events(batch).status() == 200
-}
-
 test "events a microsecond apart count in order of time, even after a power loss" {
   (early, late, expected) = each(("visit", "form", [1, 1, 0]), ("form", "visit", [1, 0, 0]))
 
   with_server(() => {
     path = add_funnel(signup)
-    act_at("visitor v1", [
+    act("visitor v1", [
       (late, "2027-01-01T00:00:00.000002Z"),
       (early, "2027-01-01T00:00:00.000001Z"),
     ])
-    expect counts(path) == expected
+    expect totals_of(path) == expected
     power_loss()
     start([])
-    expect counts(path) == expected
+    expect totals_of(path) == expected
   })
 }
 
@@ -240,11 +224,11 @@ test "events in one microsecond count in order of arrival, across devices and a 
   with_server(() => {
     path = add_funnel(signup)
     _ = post_link("v1", "ann")
-    act_at("visitor v1", [(first, "2027-01-01T00:00:00.000001999Z")])
+    act("visitor v1", [(first, "2027-01-01T00:00:00.000001999Z")])
     power_loss()
     start([])
-    act_at("account ann", [(second, "2027-01-01T00:00:00.000001001Z")])
-    expect counts(path) == expected
+    act("account ann", [(second, "2027-01-01T00:00:00.000001001Z")])
+    expect totals_of(path) == expected
   })
 }
 
@@ -258,10 +242,10 @@ test "a step or a disqualifier a microsecond past the time limit is too late" {
 
   with_server(() => {
     path = add_funnel(signup)
-    act_at("visitor v1", [("visit", "2027-01-01T23:59:59.999999Z"), (name, time)])
-    expect counts(path) == expected
-    expect counts(path, "?through=2027-01-01") == expected
-    expect counts(path, "?from=2027-01-02") == [0, 0, 0]
+    act("visitor v1", [("visit", "2027-01-01T23:59:59.999999Z"), (name, time)])
+    expect totals_of(path) == expected
+    expect totals_of(path, "?through=2027-01-01") == expected
+    expect totals_of(path, "?from=2027-01-02") == [0, 0, 0]
   })
 }
 
@@ -270,13 +254,13 @@ test "a time with an offset counts as the moment that it stands for, on that day
     path = add_funnel(signup)
 
     // As texts, these are in the opposite order. In UTC, they're at 23:55, 23:57 and 00:02.
-    act_at("visitor v1", [
+    act("visitor v1", [
       ("done", "2027-01-01T16:02:00-08:00"),
       ("form", "2027-01-01T23:57:00Z"),
       ("visit", "2027-01-02T05:40:00+05:45"),
     ])
-    expect counts(path, "?from=2027-01-01&through=2027-01-01") == [1, 1, 1]
-    expect counts(path, "?from=2027-01-02") == [0, 0, 0]
+    expect totals_of(path, "?from=2027-01-01&through=2027-01-01") == [1, 1, 1]
+    expect totals_of(path, "?from=2027-01-02") == [0, 0, 0]
     expect analyst().get("{path}/report").json_at("steps.2")
       == `{"event":"done","people":1,"dropped":0,"median_ms_since_previous":300000,"median_ms_since_start":420000}`
   })
@@ -296,7 +280,7 @@ test "a median is rounded down to a millisecond, and nothing is rounded before i
     path = add_funnel(signup)
     for person, micros in [one, other] {
       formed = "2027-01-01T00:00:00.{micros}Z"
-      act_at("visitor {person}", [("visit", "2027-01-01T00:00:00.000900Z"), ("form", formed)])
+      act("visitor {person}", [("visit", "2027-01-01T00:00:00.000900Z"), ("form", formed)])
     }
 
     report = analyst().get("{path}/report")
@@ -309,7 +293,7 @@ test "a median is rounded down to a millisecond, and nothing is rounded before i
 fn post_case(case: model.Case, edit rng: random.Rng) {
   var links = case.links.entry_list(), sent = List<Text>(), batch = List<Text>()
   for id, act in case.acts {
-    sent.push(event_json_at("{id}", act.name, act.person, "{act.time}", act.properties_json()))
+    sent.push(event_json("{id}", act.name, act.person, "{act.time}", act.properties_json()))
     batch.push(sent[id])
     if rng.below(4) == 0 { batch.push(sent[rng.below(sent.size)]) }
     if rng.below(8) == 0 { expect post_events(replace(edit batch, [])).status() == 200 }
@@ -346,7 +330,7 @@ fn any_spelling(posted: model.Posted, edit rng: random.Rng) -> Text {
   plain = act.properties_json()
   respelt = if act.size is some(size) { "\{\"x\":null,\"size\":{size}.0}" } else { `{"size":null}` }
   properties = if rng.below(2) == 0 { plain } else { respelt }
-  event_json_at("{posted.id}", act.name, act.person, times[rng.below(2)], properties)
+  event_json("{posted.id}", act.name, act.person, times[rng.below(2)], properties)
 }
 
 test "whichever applications send them, each different event counts just once" (seed: u64) {
@@ -384,7 +368,7 @@ test "an event that several applications send at once satisfies one step" {
     }))
 
     expect replies.map(reply => reply.int_at("added")).sorted() == [0, 0, 1]
-    expect counts(path) == [1, 0]
+    expect totals_of(path) == [1, 0]
   })
 }
 
@@ -403,35 +387,35 @@ fn people_and_medians(path: Str) -> List<Int> {
 test "a funnel's results follow its events, a link, an edit and a refused batch, until it's gone" {
   with_server(() => {
     path = add_funnel(open_then_pay)
-    for n in 1..=4 { act_at("visitor k{n}", [("open", on_march_3("09:00:00"))]) }
-    act_at("visitor k1", [("pay", on_march_3("09:10:00"))])
-    act_at("visitor k2", [("pay", on_march_3("09:10:00.000001"))])
-    act_at("visitor k3", [("quit", on_march_3("09:10:00"))])
-    act_at("visitor k4", [("pay", on_march_3("09:00:01.001")), ("quit", on_march_3("09:00:02"))])
+    for n in 1..=4 { act("visitor k{n}", [("open", on_march_3("09:00:00"))]) }
+    act("visitor k1", [("pay", on_march_3("09:10:00"))])
+    act("visitor k2", [("pay", on_march_3("09:10:00.000001"))])
+    act("visitor k3", [("quit", on_march_3("09:10:00"))])
+    act("visitor k4", [("pay", on_march_3("09:00:01.001")), ("quit", on_march_3("09:00:02"))])
     expect people_and_medians(path) == [3, 2, 300_500, 300_500]
 
-    act_at("visitor k3", [("open", on_march_3("10:00:00"))])
-    act_at("account k3", [("pay", on_march_3("10:00:30"))])
-    expect counts(path) == [4, 2]
+    act("visitor k3", [("open", on_march_3("10:00:00"))])
+    act("account k3", [("pay", on_march_3("10:00:30"))])
+    expect totals_of(path) == [4, 2]
     expect post_link("k3", "k3").status() == 201 and post_link("k3", "k3").status() == 200
     claimed = post_link("k3", "kim")
     expect claimed.status() == 409 and claimed.text_at("error") == "visitor_claimed"
     expect people_and_medians(path) == [4, 3, 30_000, 30_000]
 
     longer = open_then_pay.replace("600", "601")
-    expect client("vic").put(path, longer).status() == 403 and counts(path) == [4, 3]
+    expect client("vic").put(path, longer).status() == 403 and totals_of(path) == [4, 3]
     expect analyst().put(path, longer).status() == 204
     expect people_and_medians(path) == [4, 4, 315_000, 315_000]
 
     // A request that's refused doesn't use up its key.
     web = client("web").with_header("idempotency-key", "once")
-    good = event_json_at("good", "open", "visitor k5", on_march_3("11:00:00"))
+    good = event_json("good", "open", "visitor k5", on_march_3("11:00:00"))
     bad = good.replace("good", "bad").replace(`"visitor"`, `"account":"kim","visitor"`)
     refused = web.post("/events", `{"events":[` + "{good},{bad}]}")
     expect refused.status() == 400 and refused.text_at("field") == "events[1]"
-    expect counts(path) == [4, 4]
+    expect totals_of(path) == [4, 4]
     expect web.post("/events", `{"events":[` + "{good}]}").int_at("added") == 1
-    expect counts(path) == [5, 4]
+    expect totals_of(path) == [5, 4]
 
     expect analyst().delete(path).status() == 204
     expect analyst().get(path).status() == 404 and analyst().put(path, longer).status() == 404
@@ -440,15 +424,14 @@ test "a funnel's results follow its events, a link, an edit and a refused batch,
     (first, again) = (ana.post("/funnels", open_then_pay), ana.post("/funnels", open_then_pay))
     expect first.status() == 201 and again.status() == 201
     expect first.text_at("id") == again.text_at("id")
-    expect counts("/funnels/{first.text_at("id")}") == [5, 3]
+    expect totals_of("/funnels/{first.text_at("id")}") == [5, 3]
   })
 }
 
 test "a filter tells a number from a text, and takes a null for a missing property" {
   with_server(() => {
     for n, properties in [`{"seats":2}`, `{"seats":10}`, `{"seats":"10"}`, `{"seats":null}`, `{}`] {
-      pick = event_json_at("{n}", "pick", "visitor {n}", on_march_3("12:00:00"), properties)
-      expect post_events([pick]).int_at("added") == 1
+      act("visitor {n}", [("pick", on_march_3("12:00:00"))], properties)
     }
 
     for (condition, expected) in [
@@ -461,7 +444,7 @@ test "a filter tells a number from a text, and takes a null for a missing proper
     ] {
       step = `{"event":"pick","filters":[{"property":"seats",` + condition + "}]}"
       path = add_funnel(`{"name":"Seats","time_limit_seconds":600,"steps":[` + step + "]}")
-      expect counts(path) == [expected]
+      expect totals_of(path) == [expected]
     }
   })
 }

@@ -1,6 +1,6 @@
 import tasks
 import server/scenarios { anonymous, power_loss, start, wait }
-import ./clients { client, event_json, event_json_at, post_events, post_link, with_server }
+import ./clients { client, event_json, post_events, post_link, with_server }
 
 with scenarios
 
@@ -35,8 +35,8 @@ test "a repeat may not change, rename or drop a property" {
 
 test "a repeat may have another offset, but not be a microsecond later" {
   with_server(() => {
-    first = event_json_at("1", "visit", "visitor v1", "2027-01-01T00:00:00.000001Z")
-    again = event_json_at("1", "visit", "visitor v1", "2026-12-31T19:00:00.000001-05:00")
+    first = event_json("1", "visit", "visitor v1", "2027-01-01T00:00:00.000001Z")
+    again = event_json("1", "visit", "visitor v1", "2026-12-31T19:00:00.000001-05:00")
     expect post_events([first, again]).body == `{"added":1,"repeated":1}`
     expect post_events([first.replace("000001Z", "000002Z")]).text_at("error") == "id_reused"
   })
