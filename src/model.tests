@@ -6,12 +6,12 @@ import random { Rng }
 // `person` is as in "visitor 1", and `size` is the event's only property.
 pub data Act { name: Text, time: Moment, person: Text, size: Int? }
 
-table Check | filters: Str {
-  anything  | `[]`
-  large     | `[{"property":"size","op":"at_least","value":2}]`
-  not_one   | `[{"property":"size","op":"not_equals","value":1}]`
-  odd       | `[{"property":"size","op":"one_of","values":[3.0,"2",1]}]`
-  two       | `[{"property":"size","op":"greater_than","value":1},{"property":"size","op":"less_than","value":3}]`
+pub table Check | filters: Str {
+  anything      | `[]`
+  large         | `[{"property":"size","op":"at_least","value":2}]`
+  not_one       | `[{"property":"size","op":"not_equals","value":1}]`
+  odd           | `[{"property":"size","op":"one_of","values":[3.0,"2",1]}]`
+  two           | `[{"property":"size","op":"greater_than","value":1},{"property":"size","op":"less_than","value":3}]`
 }
 
 pub data Wanted { name: Text, check: Check }
@@ -126,7 +126,7 @@ fn Act.is_like(self, wanted: Wanted) -> Bool {
   }
 }
 
-fn Case.owner(self, act: Act) -> Text {
+pub fn Case.owner(self, act: Act) -> Text {
   visitor = act.person.strip_prefix("visitor ") else return act.person
   if @links.get(visitor) is some(account) { "account {account}" } else { act.person }
 }

@@ -1,29 +1,61 @@
 import json
 import random
-import ./event
-import ./model
-import ./state { Event }
+import ./model { Act, Case, Wanted, midnight }
 import ./stored { stored }
 
-// Two steps share a name, and so do a step and the disqualifier.
-const definition = `{"name":"f","steps":[{"event":"a"},{"event":"b"},{"event":"a"}],"time_limit_seconds":6,"disqualifiers":[{"event":"b","filters":[{"property":"bad","op":"is_set"}]}]}`
+table label(person: Person) -> Text {
+  :visitor(id) => "visitor {id}"
+  :account(id) => "account {id}"
+}
 
-data Act { second: Int, name: Text, is_bad: Bool, by: Person }
+// When each person reached each step.
+fn times_in(case: Case, window: Window) -> Map<Text, List<Moment>> {
+  progress = progress_in(stored(case), json.decode<Funnel>(case.funnel_json()), window)
+  Map.of_pairs(
+    progress.map((person, standing) => (label(person), standing.furthest.map(hit => hit.time)))
+  )
+}
 
-// Tries every choice of one, two or three of a person's acts. It shares no code with the service.
-fn model_steps_reached(acts: [Act], opens: Int, closes: Int) -> Int {
+// Two steps share a name, and so do a step and the disqualifier, which is a `b` that has a size.
+fn random_aba_case(edit rng: random.Rng) -> Case {
+  var links = Map<Text, Text>()
+  for visitor in 0..3 {
+    if rng.below(3) != 0 { links["{visitor}"] = "{rng.below(2)}" }
+  }
+
+  acts = List.filled_by(rng.below(40), _ => {
+    name = ["a", "a", "b", "b", "other"][rng.below(5)]
+    Act {
+      name,
+      time: midnight + 1s * rng.below(25),
+      person: "{["visitor", "visitor", "account"][rng.below(3)]} {rng.below(3)}",
+      size: if name == "b" and rng.below(4) == 0 { 2 } else { none },
+    }
+  })
+
+  Case {
+    steps: ["a", "b", "a"].map(name => Wanted { name, check: :anything }),
+    disqualifiers: [Wanted { name: "b", check: :large }],
+    limit_seconds: 6,
+    acts,
+    links,
+  }
+}
+
+// Tries every choice of one, two or three of a person's acts in that funnel. It shares no code with
+// the service, or with the search in model.tests.
+fn model_steps_reached(acts: [Act], opens: Moment, closes: Moment) -> Int {
   var best = 0
   for first, start in acts {
-    if start.name != "a" or start.second < opens or start.second >= closes { continue }
-    in_time = acts[first + 1..].filter(act => act.second <= start.second + 6)
-    is_clean = not in_time.any(act => act.is_bad)
-    if is_clean {
+    if start.name != "a" or start.time < opens or start.time >= closes { continue }
+    in_time = acts[first + 1..].filter(act => act.time <= start.time + 6s)
+    if in_time.all(act => act.size is none) {
       best = max(best, if in_time.any(act => act.name == "b") { 2 } else { 1 })
     }
 
     for last, act in in_time {
       between = in_time[..last]
-      if act.name == "a" and between.any(b => b.name == "b") and not between.any(b => b.is_bad) {
+      if act.name == "a" and between.any(b => b.name == "b") and between.all(b => b.size is none) {
         best = 3
       }
     }
@@ -33,54 +65,25 @@ fn model_steps_reached(acts: [Act], opens: Int, closes: Int) -> Int {
 }
 
 test "progress agrees with a plain model, whatever the links and the order of arrival" (seed: u64) {
-  var rng = random.new(seed), state = State {}, owners = Map<Person, Person>(), acts = List<Act>()
-  for visitor in 0..3 {
-    if rng.below(3) == 0 { continue }
-    account = "{rng.below(2)}"
-    state.links.insert("{visitor}", account)
-    owners[:visitor("{visitor}")] = :account(account)
-  }
-
-  for arrival in 0..rng.below(40) {
-    who = "{rng.below(3)}"
-    name = ["a", "a", "b", "b", "other"][rng.below(5)]
-    by: Person = if rng.below(3) == 0 { :account(who) } else { :visitor(who) }
-    act = Act { second: rng.below(25), name, is_bad: name == "b" and rng.below(4) == 0, by }
-    properties = json.decode<event.Properties>(if act.is_bad { `{"bad":true}` } else { `{}` })
-    row = Event { sender: "web", id: "{arrival}", person: by, properties }
-    state.events.insert((name, Moment.from_seconds(act.second), arrival), row)
-    acts.push(Act { ..act, by: owners.get(by) else by })
-  }
-
-  (opens, closes) = (rng.below(5), 10 + rng.below(20))
-  var expected = Map<Person, Int>()
-  for person, own in acts.sorted_by(act => act.second).group_by(act => act.by) {
+  var rng = random.new(seed), expected = Map<Text, Int>()
+  case = random_aba_case(edit rng)
+  (opens, closes) = (midnight + 1s * rng.below(5), midnight + 1s * (10 + rng.below(20)))
+  for person, own in case.acts.sorted_by(act => act.time).group_by(act => case.owner(act)) {
     reached = model_steps_reached(own, opens, closes)
     if reached > 0 { expected[person] = reached }
   }
 
-  funnel = json.decode<Funnel>(definition)
-  window = Window { opens: Moment.from_seconds(opens), closes: Moment.from_seconds(closes) }
-  progress = progress_in(state, funnel, window)
-  expect Map.of_pairs(progress.map((person, standing) => (person, Int(standing.furthest.size))))
-    == expected
-}
-
-table label(person: Person) -> Text {
-  :visitor(id) => "visitor {id}"
-  :account(id) => "account {id}"
+  times = times_in(case, Window { opens, closes })
+  expect Map.of_pairs(times.map((person, own) => (person, Int(own.size)))) == expected
 }
 
 test "in any funnel, each person's times are those of the model's furthest attempt" (seed: u64) {
   var rng = random.new(seed)
   for _ in 0..5 {
     case = model.random_case(edit rng)
-    funnel = json.decode<Funnel>(case.funnel_json())
-    (opens, closes) = (model.midnight - 1s * rng.below(8), model.midnight + 1s * rng.below(8))
-    progress = progress_in(stored(case), funnel, Window { opens, closes, horizon: model.midnight })
-    times =
-      progress.map((person, standing) => (label(person), standing.furthest.map(hit => hit.time)))
-    expect Map.of_pairs(times) == case.progress(opens, closes)
+    (opens, closes) = (midnight - 1s * rng.below(8), midnight + 1s * rng.below(8))
+    window = Window { opens, closes, horizon: midnight }
+    expect times_in(case, window) == case.progress(opens, closes)
   }
 }
 
@@ -89,22 +92,15 @@ test "people who only come after a period never change it, however they're linke
   var rng = random.new(seed)
   for _ in 0..5 {
     case = model.random_case(edit rng)
-    (opens, closes) = (model.midnight - 1s * rng.below(8), model.midnight - 1s * rng.below(4))
+    (opens, closes) = (midnight - 1s * rng.below(8), midnight - 1s * rng.below(4))
     var crowded = copy case
     for n in 0..rng.below(100) { crowded.links["late {n}"] = "late {rng.below(5)}" }
     for act in case.acts {
       person = "{["visitor", "visitor", "account"][rng.below(3)]} late {rng.below(20)}"
-      crowded.acts.push(model.Act { ..act, person, time: closes + 1s * rng.below(4) })
+      crowded.acts.push(Act { ..act, person, time: closes + 1s * rng.below(4) })
     }
 
-    progress = progress_in(stored(crowded), json.decode<Funnel>(case.funnel_json()), Window {
-      opens,
-      closes,
-      horizon: model.midnight,
-    })
-
-    times =
-      progress.map((person, standing) => (label(person), standing.furthest.map(hit => hit.time)))
-    expect Map.of_pairs(times) == case.progress(opens, closes)
+    window = Window { opens, closes, horizon: midnight }
+    expect times_in(crowded, window) == case.progress(opens, closes)
   }
 }
