@@ -8,18 +8,41 @@ import subprocess
 import time
 from concurrent.futures import ThreadPoolExecutor
 
-from harness import SETTINGS, add_funnel, call, event, post_all, start_server
+from harness import SETTINGS, add_funnel, call, event, post_all, running
 
 PEOPLE = int(os.environ.get("PEOPLE", 20_000))
 
 
-def check_counts(path, expected):
-    for who, route in [("vic", "totals"), ("ana", "report")]:
-        began = time.monotonic()
-        steps = call(who, "GET", f"{path}/{route}")["steps"]
-        print(f"{route} of {expected[0]} people: {time.monotonic() - began:.2f} s")
-        assert [step["people"] for step in steps] == expected, steps
-    return steps
+def seconds(action, *args):
+    began = time.monotonic()
+    action(*args)
+    return time.monotonic() - began
+
+
+def check_is_quick(what, allowed, action, *args):
+    """`allowed` gives the seconds that the action may take. It gets a few tries, since the machine may be busy."""
+    for _ in range(5):
+        limit, took = allowed(), seconds(action, *args)
+        if took < limit:
+            print(f"{what}: {took:.2f} s")
+            return
+    raise AssertionError(f"{what} took {took:.2f} s, and may take {limit:.2f} s")
+
+
+def check_totals(path, expected):
+    steps = call("vic", "GET", f"{path}/totals")["steps"]
+    assert [step["people"] for step in steps] == expected, steps
+
+
+def check_report(path, expected, medians=None):
+    steps = call("ana", "GET", f"{path}/report")["steps"]
+    assert [step["people"] for step in steps] == expected, steps
+    assert medians is None or [step["median_ms_since_previous"] for step in steps[1:]] == medians, steps
+
+
+def check_counts(path, expected, medians=None):
+    print(f"totals of {expected[0]} people: {seconds(check_totals, path, expected):.2f} s")
+    print(f"report of {expected[0]} people: {seconds(check_report, path, expected, medians):.2f} s")
 
 
 def many_people():
@@ -27,7 +50,7 @@ def many_people():
     events = [event("visit", "visitor", f"v{n}", n, page="/pricing") for n in range(PEOPLE)]
     events += [event("form", "visitor", f"v{n}", n + 30) for n in range(0, PEOPLE, 2)]
     events += [event("done", "account", f"a{n}", n + 90) for n in range(0, PEOPLE, 20)]
-    print(f"{len(events)} events: {post_all(events):.2f} s")
+    print(f"{len(events)} events: {seconds(post_all, events):.2f} s")
     links = [{"visitor": f"v{n}", "account": f"a{n}"} for n in range(0, PEOPLE, 20)]
     with ThreadPoolExecutor(16) as pool:
         list(pool.map(lambda link: call("web", "POST", "/links", link, 201), links))
@@ -54,46 +77,36 @@ def largest_bodies():
 
 def events_that_share_a_name_and_a_time():
     """They're as quick to post as those that don't, whether they're new, repeats or share an id."""
-    plain = post_all([event("tick", "visitor", "t", n, n=n) for n in range(100_000)])
+    plain = seconds(post_all, [event("tick", "visitor", "t", n, n=n) for n in range(100_000)])
     same = [{**event("tock", "visitor", "t", 0, n=n), "id": f"{n}"} for n in range(100_000)]
     others = [{**each, "visitor": "u"} for each in same]
     for events, sender, counted_as in [(same, "web", "added"), (same, "phone", "repeated"), (others, "phone", "added")]:
-        took = post_all(events, sender, counted_as)
+        took = seconds(post_all, events, sender, counted_as)
         assert took < 4 * plain + 1, f"{took:.2f} s for {sender}'s {counted_as}, and {plain:.2f} s at different times"
 
 
-def seconds_for(path, people):
-    began = time.monotonic()
-    totals = call("vic", "GET", f"{path}/totals")
-    assert [step["people"] for step in totals["steps"]] == [people], totals
-    return time.monotonic() - began
-
-
-def check_is_quick(what, path, people, plain):
-    """Compares with the seconds that a plain funnel took. It gets a few tries, since the machine may be busy."""
-    for _ in range(5):
-        took = seconds_for(path, people)
-        if took < 4 * plain + 0.1:
-            return
-    raise AssertionError(f"{took:.2f} s with {what}, and {plain:.2f} s without")
+def allowance_for_filters(name, people):
+    """A filter may take four times as long as a funnel of this event that has none."""
+    unfiltered = add_funnel([{"event": name}], 1)
+    plain = min(seconds(check_totals, unfiltered, [people]) for _ in range(3))
+    return lambda: 4 * plain + 0.1
 
 
 def a_long_list_of_customers():
     post_all([event("login", "visitor", f"c{n}", n, org=n) for n in range(20_000)])
-    unfiltered = add_funnel([{"event": "login"}], 1)
-    plain = min(seconds_for(unfiltered, 20_000) for _ in range(3))
+    allowed = allowance_for_filters("login", 20_000)
     listed = {"property": "org", "op": "one_of", "values": list(range(0, 20_000, 2))}
-    check_is_quick("the list", add_funnel([{"event": "login", "filters": [listed]}], 1), 10_000, plain)
+    path = add_funnel([{"event": "login", "filters": [listed]}], 1)
+    check_is_quick("a list of customers", allowed, check_totals, path, [10_000])
 
 
 def long_filters_are_as_quick_as_none():
     """A list or a text that fills the funnel's body isn't gone through for each event.
 
-    A very long number is, as README.md says under Limits.
+    A very long number is, as README.md says.
     """
     post_all([event("open", "visitor", "o", n, text=f"t{n}", number=n + 0.5, flag=True) for n in range(100_000)])
-    unfiltered = add_funnel([{"event": "open"}], 1)
-    plain = min(seconds_for(unfiltered, 1) for _ in range(3))
+    allowed = allowance_for_filters("open", 1)
     for name, op, operand, people in [
         ("text", "one_of", {"values": [f"t{n}" for n in range(10_000, 17_000)]}, 1),
         ("text", "one_of", {"values": [0] * 32_000}, 0),
@@ -104,14 +117,16 @@ def long_filters_are_as_quick_as_none():
         ("text", "contains", {"value": "t" * 64_000}, 0),
     ]:
         filtered = {"event": "open", "filters": [{"property": name, "op": op, **operand}]}
-        check_is_quick(f"{op} on {name}", add_funnel([filtered], 1), people, plain)
-        check_is_quick(f"{op} on {name} to disqualify", add_funnel([{"event": "never"}], 1, [filtered]), 0, plain)
+        as_step, as_disqualifier = add_funnel([filtered], 1), add_funnel([{"event": "never"}], 1, [filtered])
+        check_is_quick(f"{op} on {name}", allowed, check_totals, as_step, [people])
+        check_is_quick(f"{op} on {name} to disqualify", allowed, check_totals, as_disqualifier, [0])
 
 
-def timed(who, path):
-    began = time.monotonic()
-    reply = call(who, "GET", path)
-    return reply, time.monotonic() - began
+def check_breakdown(who, target, first, shown):
+    reply = call(who, "GET", target)
+    assert (reply["groups"][0]["value"], len(reply["groups"])) == (first, shown), target
+    parts = reply["groups"] + ([reply["other"]] if "other" in reply else [])
+    assert sum(part["steps"][0]["people"] for part in parts) == PEOPLE, target
 
 
 def people_who_each_have_their_own_value():
@@ -120,6 +135,10 @@ def people_who_each_have_their_own_value():
               for n in range(1, PEOPLE)])
     post_all([event("land", "visitor", "l0", 0, text="t", rising=0, falling=-0.5, huge=-10**4000 - 1)])
     path = add_funnel([{"event": "land"}, {"event": "never"}], 600)
+
+    def allowed():
+        return 3 * seconds(check_report, path, [PEOPLE, 0]) + 0.05
+
     for who, query, first, shown in [
         ("ana", "property=text", "t", 20),
         ("ana", "property=rising&limit=1000", 0, 1000),
@@ -129,17 +148,7 @@ def people_who_each_have_their_own_value():
         ("ana", "every=day", "2027-01-01", (PEOPLE - 1) // 86_400 + 1),
         ("vic", "every=day", "2027-01-01", (PEOPLE - 1) // 86_400 + 1),
     ]:
-        for _ in range(5):  # The machine may be busy.
-            _, plain = timed("ana", f"{path}/report")
-            reply, took = timed(who, f"{path}/breakdown?{query}")
-            if took < 3 * plain + 0.05:
-                break
-        else:
-            raise AssertionError(f"{took:.2f} s for {who}'s {query}, and {plain:.2f} s for the report")
-        print(f"{who}'s {query}: {took:.2f} s, and {plain:.2f} s for the report")
-        assert (reply["groups"][0]["value"], len(reply["groups"])) == (first, shown), query
-        parts = reply["groups"] + ([reply["other"]] if "other" in reply else [])
-        assert sum(part["steps"][0]["people"] for part in parts) == PEOPLE, query
+        check_is_quick(f"{who}'s {query}", allowed, check_breakdown, who, f"{path}/breakdown?{query}", first, shown)
 
 
 def refuses_a_token_with_two_roles():
@@ -150,20 +159,14 @@ def refuses_a_token_with_two_roles():
 
 
 refuses_a_token_with_two_roles()
-server = start_server()
-try:
+with running():
     signup = many_people()
-    server.kill()
-    server.wait()
-    server = start_server()
-    steps = check_counts(signup, [PEOPLE, PEOPLE // 2, PEOPLE // 20])
-    assert [step["median_ms_since_previous"] for step in steps[1:]] == [30_000, 60_000], steps
+
+with running():
+    check_counts(signup, [PEOPLE, PEOPLE // 2, PEOPLE // 20], medians=[30_000, 60_000])
     one_busy_person()
     largest_bodies()
     events_that_share_a_name_and_a_time()
     long_filters_are_as_quick_as_none()
     a_long_list_of_customers()
     people_who_each_have_their_own_value()
-finally:
-    server.kill()
-    server.wait()

@@ -5,7 +5,6 @@ import http.client
 import json
 import os
 import subprocess
-import time
 
 START = datetime.datetime(2027, 1, 1, tzinfo=datetime.timezone.utc)
 SETTINGS = {
@@ -37,18 +36,14 @@ def call(who, method, path, body=None, status=200, key=None):
         return call_on(connection, who, method, path, body, status, key)
 
 
-def start_server(**settings):
+@contextlib.contextmanager
+def running(**settings):
+    """Runs the server for the length of the block, and then kills it."""
     with open("server.log", "a") as log:
         environment = {**SETTINGS, **settings}
         server = subprocess.Popen([os.environ["PROGRAM"]], env=environment, stdout=subprocess.PIPE, stderr=log)
-    assert server.stdout.readline().startswith(b"ready"), open("server.log").read()
-    return server
-
-
-@contextlib.contextmanager
-def running(**settings):
-    server = start_server(**settings)
     try:
+        assert server.stdout.readline().startswith(b"ready"), open("server.log").read()
         yield
     finally:
         server.kill()
@@ -61,12 +56,9 @@ def event(name, kind, who, second, **properties):
 
 
 def post_all(events, sender="web", counted_as="added"):
-    """Returns the seconds that it took."""
-    began = time.monotonic()
     for at in range(0, len(events), 1000):
         batch = events[at:at + 1000]
         assert call(sender, "POST", "/events", {"events": batch})[counted_as] == len(batch)
-    return time.monotonic() - began
 
 
 def add_funnel(steps, seconds, disqualifiers=()):
