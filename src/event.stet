@@ -24,7 +24,8 @@ pub fn Value.equals(self, other: Value) -> Bool {
 }
 
 // Two values have the same key just when one `equals` the other. A number's key isn't a Number,
-// since its one spelling may have a longer exponent than was posted.
+// since its one spelling may have a longer exponent than was posted. Saved funnels are read through
+// these two, so any edit to them, even adding `pub`, counts as a change to the saved types.
 type ValueKey = text(Text) | number(Text) | bool(Bool)
 
 fn Value.key(self) -> ValueKey {
@@ -50,6 +51,28 @@ pub ValueList is StandIn {
 }
 
 pub fn ValueList.has(self, value: Value) -> Bool { @keys.has(value.key()) }
+
+// What the people of a breakdown's group share. It's a value's key in a form that other modules can
+// use, so two values are in one group just when `one_of` takes them for the same.
+pub type Label = bool(Bool) | number(Text) | text(Text) | missing
+
+pub fn Label.of(value: Value?) -> Label {
+  key = value?.key() else return :missing
+  match take key {
+    :bool(flag) => :bool(flag)
+    :number(spelling) => :number(spelling)
+    :text(text) => :text(text)
+  }
+}
+
+pub fn Label.as_json(self) -> json.Tree {
+  match self {
+    :bool(flag) => :bool(flag)
+    :number(spelling) => :number(json.Number.of(spelling) else panic("a number is valid JSON"))
+    :text(text) => :text(text)
+    :missing => :null
+  }
+}
 
 pub type Properties = Map<Name, Value>
 

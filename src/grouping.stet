@@ -1,11 +1,11 @@
 // Decides which group of a breakdown each person is in, and which groups are shown.
 import json
 import ./calendar { Interval }
-import ./event { Name }
+import ./event { Label, Name }
 import ./funnel { Funnel }
 import ./meaning { is_split_of }
 import ./progress { Progress }
-import ./ranking { Label }
+import ./ranking
 import ./state { State }
 
 // `ids` has the id of each person's group, in the order of their Progress. `shown` has the value of

@@ -1,29 +1,5 @@
 // A property's groups, and their order: the largest first, and then by their values.
-import json
-import ./event { Value }
-
-// What the people of a group share. Two values have the same label just when one `equals` the
-// other. A number is its one spelling, which may have a longer exponent than a Number allows.
-pub type Label = bool(Bool) | number(Text) | text(Text) | missing
-
-pub fn Label.of(value: Value?) -> Label {
-  match value {
-    some(:bool(flag)) => :bool(flag)
-    some(:number(number)) =>
-      :number(json.normalize(number.source.bytes) catch _ { panic("a number is valid JSON") })
-    some(:text(text)) => :text(text)
-    none => :missing
-  }
-}
-
-pub fn Label.as_json(self) -> json.Tree {
-  match self {
-    :bool(flag) => :bool(flag)
-    :number(spelling) => :number(json.Number.of(spelling) else panic("a number is valid JSON"))
-    :text(text) => :text(text)
-    :missing => :null
-  }
-}
+import ./event { Label }
 
 // Returns the positions of the first `limit` groups, in order. `sizes` has how many people have
 // each label.
