@@ -134,6 +134,5 @@ proof fn everyone_came_in_period(
   } by {
     prove has_hit(histories, person, hits[0])
     history_is_own(state, funnel, person)
-    prove history_of(state, funnel, person).has(hits[0])
   }
 }

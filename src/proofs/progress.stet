@@ -50,8 +50,6 @@ proof fn positions_give_last_start(
     if attempts.is_valid(timeline, terms, picks) {
       is_attempt(hits, terms, picks.map(at => timeline[at]))
     }
-  } by {
-    positions_are_attempt(hits, timeline, terms, picks)
   }
 
   prove every other: List<Hit> {
@@ -69,11 +67,6 @@ spec fn is_timeline_of(timeline: [Hit], hits: [Hit]) -> Bool {
     and every later in 0..timeline.size {
       every earlier in 0..later { timeline[earlier].is_before(timeline[later]) }
     }
-}
-
-proof fn positions_are_attempt(hits: [Hit], timeline: [Hit], terms: Terms, picks: [Size]) {
-  require is_timeline_of(timeline, hits), attempts.is_valid(timeline, terms, picks)
-  claim is_attempt(hits, terms, picks.map(at => timeline[at]))
 }
 
 spec fn positions(timeline: [Hit], attempt: [Hit]) -> List<Size> {
